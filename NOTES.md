@@ -1,0 +1,18 @@
+# Notes
+
+## Open questions
+- Does `<terms></terms>` omit the link? We say that it does, since nobody could click it. But a
+  value or an object always counts as content, so `<profile>{name}</profile>` is accepted, and is
+  rendered even if the name turns out to be blank. Otherwise a user's name could stop a page.
+- Is a language with no translation a rejection? We say that it isn't, and skip it with no report,
+  since that's routine for a regional language such as fr-CA.
+
+## Rules that must always hold
+1. A translation never brings in an element that I didn't declare.
+2. A value that I insert is shown as the text that it is, even if it looks like a tag.
+3. A translation that leaves out a required link is rejected whole, and I'm told why.
+4. Nothing nests or repeats unless I allowed it.
+5. A translation that keeps my rules is accepted, in whatever order it puts the parts, and is
+   rendered in that order with nothing lost.
+6. A reader gets the first of their languages that has a usable translation.
+7. No translation, however broken, crashes or hangs my program.
