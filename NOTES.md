@@ -16,3 +16,10 @@
    rendered in that order with nothing lost.
 6. A reader gets the first of their languages that has a usable translation.
 7. No translation, however broken, crashes or hangs my program.
+
+## Other rules
+- Spaces inside a tag or braces don't matter, except that an opening tag's name has to touch its
+  `<`. So `a < b > c` and `<< oui >>` are text.
+- A `<` that begins no tag is text, unless a letter or a slash comes straight after it.
+- A brace that's no part of a `{name}` is an error, unless it's escaped.
+- A backslash that isn't before one of `< > { } \` is text.

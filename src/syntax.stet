@@ -1,0 +1,95 @@
+// Splits a translation into text and tags. It knows nothing of what the programmer declared.
+
+import scan { Scanner }
+import unicode
+import ./problem { Fault }
+
+// These are written <name>, </name>, <name/> and {name}.
+pub type Form = open | close | object | value
+
+// The offset is where the tag starts in the translation, in bytes.
+pub data Tag { form: Form, name: Text, offset: Size }
+
+pub type Token = text(Text) | tag(Tag)
+
+const special = ascii_set(`<{}\`)
+const escapable = ascii_set(`<>{}\`)
+
+pub fn is_name(name: Str) -> Bool { not name.is_empty() and name.chars.all(is_name_char) }
+
+// Letters of any script count, so that a tag whose name was translated is reported by that name.
+fn is_name_char(c: Char) -> Bool { unicode.is_letter(c) or c.is_digit() or c == '_' }
+
+pub fn tokenize(source: Str) -> List<Token> fails Fault {
+  var input = scan.new(source), tokens = List<Token>()
+  while not input.is_at_end() { tokens.push(read_token(edit input)) }
+  tokens
+}
+
+fn read_token(edit input: Scanner) -> Token fails Fault {
+  offset = input.offset()
+  if input.eat("<") { return read_after_angle(edit input, offset) }
+  if input.eat(`\`) { return :text(read_after_backslash(edit input)) }
+  if input.eat(`{`) {
+    if read_name(edit input) is some(name) and input.eat(`}`) {
+      return :tag(Tag { form: :value, name, offset })
+    }
+
+    fail Fault { problem: :malformed_value, offset }
+  }
+
+  // This is usually the end of a value that lost its first brace, whose name a reader would see.
+  if input.eat(`}`) { fail Fault { problem: :malformed_value, offset } }
+
+  :text(input.eat_until_one_of(special))
+}
+
+// A < that begins no tag is text, as in "a < b" or "<3". But one that touches a letter or a slash
+// is taken for a mistyped tag, which a reader shouldn't see.
+fn read_after_angle(edit input: Scanner, offset: Size) -> Token fails Fault {
+  var ahead = input
+  if read_tag(edit ahead, offset) is some(tag) {
+    input = ahead
+    return :tag(tag)
+  }
+
+  if input.peek() is some(next) and (next == '/' or unicode.is_letter(next)) {
+    fail Fault { problem: :malformed_tag, offset }
+  }
+
+  :text("<")
+}
+
+fn read_tag(edit input: Scanner, offset: Size) -> Tag? {
+  starts_with_space = input.peek() is some(first) and first.is_space()
+  skip_spaces(edit input)
+  is_closing = input.eat("/")
+  name = try read_name(edit input)
+  form: Form = if is_closing { :close } else if input.eat("/") { :object } else { :open }
+
+  // With no slash to mark it as a tag, this is prose, as in "<< oui >>".
+  if form is :open and starts_with_space { return none }
+
+  skip_spaces(edit input)
+  if input.eat(">") { Tag { form, name, offset } } else { none }
+}
+
+// Translation tools often add spaces around a name, which don't change its meaning.
+fn read_name(edit input: Scanner) -> Text? {
+  skip_spaces(edit input)
+  name: Text = input.eat_chars_while(is_name_char)
+  skip_spaces(edit input)
+  if name.is_empty() { none } else { name }
+}
+
+fn skip_spaces(edit input: Scanner) { _ = input.eat_chars_while(c => c.is_space()) }
+
+// A backslash that escapes nothing stands for itself, as in C:\Users.
+fn read_after_backslash(edit input: Scanner) -> Text {
+  if input.peek_byte() is some(byte) and escapable.has(byte) {
+    _ = input.next()
+    return "{Char(byte)}"
+  }
+
+  `\`
+}
