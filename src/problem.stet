@@ -1,6 +1,16 @@
 // What can be wrong with a translation, in words that can be passed on to its translator.
 
-pub type Problem = malformed_tag | malformed_value
+// What a declared name stands for, which decides how a translation has to write it.
+pub type Kind = wrapper | object | value
+
+// Each Text is the name of a part.
+pub type Problem =
+  | malformed_tag
+  | malformed_value
+  | undeclared(Text)
+  | wrong_form(Text, Kind)
+  | never_closed(Text)
+  | never_opened(Text)
 
 // A problem, and the offset in bytes of where it is, unless it's about the whole translation.
 pub data Fault { problem: Problem, offset: Size? = none }
@@ -10,6 +20,18 @@ pub Problem is Shown {
     match self {
       :malformed_tag => `expected <name>, </name> or <name/>, or \< for the sign itself`
       :malformed_value => `expected {name}, or \{ or \} for the brace itself`
+      :undeclared(name) => "this sentence has no part named \"{name}\""
+      :wrong_form(name, kind) => "\"{name}\" has to be written as {written(name, kind)}"
+      :never_closed(name) => "expected </{name}>"
+      :never_opened(name) => "</{name}> has no <{name}> before it"
     }
+  }
+}
+
+fn written(name: Str, kind: Kind) -> Text {
+  match kind {
+    :wrapper => "<{name}>…</{name}>"
+    :object => "<{name}/>"
+    :value => "\{{name}}"
   }
 }

@@ -2,7 +2,7 @@
 
 import scan { Scanner }
 import unicode
-import ./problem { Fault }
+import ./problem { Fault, Problem }
 
 // These are written <name>, </name>, <name/> and {name}.
 pub type Form = open | close | object | value
@@ -14,6 +14,8 @@ pub type Token = text(Text) | tag(Tag)
 
 const special = ascii_set(`<{}\`)
 const escapable = ascii_set(`<>{}\`)
+
+pub fn Tag.fault(self, take problem: Problem) -> Fault { Fault { problem, offset: @offset } }
 
 pub fn is_name(name: Str) -> Bool { not name.is_empty() and name.chars.all(is_name_char) }
 

@@ -1,0 +1,55 @@
+import sentences { Declaration, Part, object, value, wrapper }
+import ./helpers { Element, problem_with }
+
+const parts: List<Part<Element>> = [
+  wrapper("terms", :link("/terms")),
+  wrapper("b", :bold),
+  object("icon", :icon),
+  value("name"),
+]
+
+test "a name that no translation could write is refused" {
+  name = each("", "two words", "my-link", "<b>")
+  expect Declaration([object(name, Element.icon)]) fails refusal and refusal == :invalid_name(name)
+}
+
+test "a name can't be declared twice, even as another kind" {
+  expect Declaration<Element>([wrapper("a", :bold), value("a")]) fails :declared_twice("a")
+}
+
+test "declared parts are accepted in any order" {
+  expect problem_with(`{name} <terms>a</terms> <b>b</b> <icon/>`, parts) is none
+  expect problem_with(`<icon/> <b>b</b> <terms>a</terms> {name}`, parts) is none
+}
+
+test "a part that wasn't declared is rejected, in any form" {
+  source = each("<script>a</script>", "</script>", "<script/>", `{script}`)
+  expect problem_with(source, parts) == :undeclared("script")
+}
+
+test "capitals make a different name" {
+  expect problem_with("<Terms>a</Terms>", parts) == :undeclared("Terms")
+}
+
+test "a translation can't give a part an attribute" {
+  expect problem_with(`<terms href="/elsewhere">a</terms>`, parts) == :malformed_tag
+}
+
+test "a part has to be written as what it was declared to be" {
+  expect problem_with(each("<terms/>", `{terms}`), parts) == :wrong_form("terms", :wrapper)
+  expect problem_with(each("<icon>a</icon>", `{icon}`), parts) == :wrong_form("icon", :object)
+  expect problem_with(each("<name>a</name>", "<name/>"), parts) == :wrong_form("name", :value)
+}
+
+test "tags have to pair up without overlapping" {
+  expect problem_with("<terms>a", parts) == :never_closed("terms")
+  expect problem_with("a</terms>", parts) == :never_opened("terms")
+  expect problem_with("<b>a</terms></b>", parts) == :never_opened("terms")
+  expect problem_with("<terms>a<b>b</terms>c</b>", parts) == :never_closed("b")
+}
+
+test "a rejection gives the language, and the place in lines and characters" {
+  declaration = Declaration(parts)
+  expect declaration.check("fr", "Lisez\nçà <name/>") fails rejection
+    and "{rejection}" == `fr, line 2, column 4: "name" has to be written as {name}`
+}
