@@ -23,3 +23,5 @@
 - A `<` that begins no tag is text, unless a letter or a slash comes straight after it.
 - A brace that's no part of a `{name}` is an error, unless it's escaped.
 - A backslash that isn't before one of `< > { } \` is text.
+- A value whose name wasn't declared is ignored, so several sentences can share one list of values.
+  A name that's given twice is refused.

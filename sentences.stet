@@ -5,6 +5,7 @@ pub module
 
 import scan
 import ./src/checks { Rule, Rules, check_tokens }
+import ./src/output { assemble }
 import ./src/problem { Fault }
 import ./src/syntax { Token, is_name, tokenize }
 
@@ -91,4 +92,46 @@ fn checked_tokens(source: Str, rules: Rules) -> List<Token> fails Fault {
   tokens = tokenize(source)
   check_tokens(tokens, rules)
   tokens
+}
+
+// A programmer's mistake in the values for a sentence. It's the same in every language, so trying
+// one language finds it.
+pub type ValueError = not_given(Text) | given_twice(Text)
+
+pub ValueError is Shown {
+  fn text(self) -> Text {
+    match self {
+      :not_given(name) => "no value was given for \"{name}\""
+      :given_twice(name) => "two values were given for \"{name}\""
+    }
+  }
+}
+
+// Builds the sentence, and returns its outermost pieces in reading order.
+//
+// - `values` has a name and a text for each declared value, even an optional one.
+// - `text` is given each whole run of text, with its values filled in. Do any escaping there.
+// - `element` is given a declared element and the pieces inside it, of which an object has none.
+pub fn Sentence.render<Element: Owned, Output: Owned, E>(
+  self,
+  values: [(Str, Str)],
+  text: fn(Str) -> Output fails E,
+  element: fn(Element, take List<Output>) -> Output fails E,
+) -> List<Output> fails ValueError | E {
+  by_name = values_by_name(values, @declaration.rules.value)
+  assemble(@tokens, @declaration.elements.value, by_name, text, element)
+}
+
+fn values_by_name(values: [(Str, Str)], rules: Rules) -> Map<Text, Text> fails ValueError {
+  var by_name = Map<Text, Text>()
+  for (name, text) in values {
+    if by_name.has(name) { fail :given_twice(name) }
+    by_name[name] = text
+  }
+
+  for name, rule in rules {
+    if rule.kind is :value and not by_name.has(name) { fail :not_given(name) }
+  }
+
+  by_name
 }

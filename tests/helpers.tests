@@ -1,4 +1,4 @@
-import sentences { Declaration, Part, Problem }
+import sentences { Declaration, Part, Problem, Sentence }
 
 pub type Element = link(Text) | bold | icon
 
@@ -7,4 +7,14 @@ pub fn problem_with(source: Str, parts: List<Part<Element>>) -> Problem? {
   declaration = Declaration(parts)
   _ = declaration.check("en", source) catch rejection { return rejection.problem }
   none
+}
+
+pub type Node = text(Text) | element(Element, List<Node>)
+
+pub fn tree(sentence: Sentence<Element>, values: [(Str, Str)] = []) -> List<Node> {
+  sentence.render(
+    values,
+    text => Node.text(text),
+    (element, children) => Node.element(element, children),
+  )
 }

@@ -1,0 +1,41 @@
+// Builds the caller's output from tokens that have passed their checks.
+
+import ./syntax { Token }
+
+// This keeps its own stack, so that a translation can't overflow the program's by nesting deeply.
+pub fn assemble<Element: Owned, Output: Owned, E>(
+  tokens: [Token],
+  elements: Map<Text, Element>,
+  values: Map<Text, Text>,
+  text: fn(Str) -> Output fails E,
+  element: fn(Element, take List<Output>) -> Output fails E,
+) -> List<Output> fails E {
+  // `siblings` is the output so far inside the innermost open wrapper, and `outer` has the same for
+  // each level around it. `words` is the text since the last element began or ended.
+  var siblings = List<Output>(), outer = List<List<Output>>(), words = ""
+  for token in tokens {
+    match token {
+      :text(more) => words.add(more)
+      :tag(tag) if tag.form is :value => words.add(look_up(values, tag.name))
+      :tag(tag) => {
+        if not words.is_empty() { siblings.push(text(words)) }
+        words.clear()
+
+        // An object is built as a wrapper that opens and closes at once.
+        if tag.form is :open | :object { outer.push(replace(edit siblings, [])) }
+        if tag.form is :close | :object {
+          enclosing = outer.pop() else panic("a checked translation's tags are paired")
+          children = replace(edit siblings, enclosing)
+          siblings.push(element(look_up(elements, tag.name), children))
+        }
+      }
+    }
+  }
+
+  if not words.is_empty() { siblings.push(text(words)) }
+  siblings
+}
+
+fn look_up<T: Owned>(parts: Map<Text, T>, name: Str) -> read T {
+  parts.get(name) else panic("a checked translation names only declared parts")
+}
