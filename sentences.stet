@@ -9,6 +9,7 @@ import ./src/output { assemble }
 import ./src/problem { Fault }
 import ./src/syntax { Token, is_name, tokenize }
 
+pub type Occurs = checks.Occurs
 pub type Kind = problem.Kind
 pub type Problem = problem.Problem
 
@@ -17,18 +18,26 @@ pub type Problem = problem.Problem
 pub type Part<Element: Owned> { name: Text, rule: Rule, element: Element? }
 
 // Declares something that goes around words, such as a link. It's written <name>words</name>.
-pub fn wrapper<Element: Owned>(name: Str, take element: Element) -> Part<Element> {
-  Part { name, rule: Rule { kind: :wrapper }, element }
+pub fn wrapper<Element: Owned>(
+  name: Str,
+  take element: Element,
+  occurs: Occurs = :once,
+) -> Part<Element> {
+  Part { name, rule: Rule { kind: :wrapper, occurs }, element }
 }
 
 // Declares something that stands by itself, such as an icon or an input. It's written <name/>.
-pub fn object<Element: Owned>(name: Str, take element: Element) -> Part<Element> {
-  Part { name, rule: Rule { kind: :object }, element }
+pub fn object<Element: Owned>(
+  name: Str,
+  take element: Element,
+  occurs: Occurs = :once,
+) -> Part<Element> {
+  Part { name, rule: Rule { kind: :object, occurs }, element }
 }
 
 // Declares text that you supply when you render, such as a user's name. It's written {name}.
-pub fn value<Element: Owned>(name: Str) -> Part<Element> {
-  Part { name, rule: Rule { kind: :value }, element: none }
+pub fn value<Element: Owned>(name: Str, occurs: Occurs = :at_least_once) -> Part<Element> {
+  Part { name, rule: Rule { kind: :value, occurs }, element: none }
 }
 
 // The parts of one sentence, which are the same in every language.

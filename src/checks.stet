@@ -3,7 +3,15 @@
 import ./problem { Fault, Kind }
 import ./syntax { Form, Token }
 
-pub data Rule { kind: Kind }
+// How many times a translation may use a part.
+pub table Occurs | is_required: Bool | may_repeat: Bool {
+  once           | true              | false
+  at_most_once   | false             | false
+  at_least_once  | true              | true
+  any_number     | false             | true
+}
+
+pub data Rule { kind: Kind, occurs: Occurs }
 
 // The rule for each declared name.
 pub type Rules = Map<Text, Rule>
@@ -17,6 +25,7 @@ table kind_of(form: Form) -> Kind {
 pub fn check_tokens(tokens: [Token], rules: Rules) fails Fault {
   check_names(tokens, rules)
   check_pairs(tokens)
+  check_counts(tokens, rules)
 }
 
 fn check_names(tokens: [Token], rules: Rules) fails Fault {
@@ -41,4 +50,27 @@ fn check_pairs(tokens: [Token]) fails Fault {
   }
 
   if open.pop() is some(name) { fail Fault { problem: :never_closed(name) } }
+}
+
+fn check_counts(tokens: [Token], rules: Rules) fails Fault {
+  var used = Set<Text>()
+  for token in tokens {
+    :tag(tag) = token else continue
+    if tag.form is :close { continue }
+    if used.has(tag.name) and not rule_for(rules, tag.name).occurs.may_repeat {
+      fail tag.fault(:repeated(tag.name))
+    }
+
+    used.add(tag.name)
+  }
+
+  for name, rule in rules {
+    if rule.occurs.is_required and not used.has(name) {
+      fail Fault { problem: :missing(name, rule.kind) }
+    }
+  }
+}
+
+fn rule_for(rules: Rules, name: Str) -> read Rule {
+  rules.get(name) else panic("names are checked before anything else")
 }

@@ -11,6 +11,8 @@ pub type Problem =
   | wrong_form(Text, Kind)
   | never_closed(Text)
   | never_opened(Text)
+  | missing(Text, Kind)
+  | repeated(Text)
 
 // A problem, and the offset in bytes of where it is, unless it's about the whole translation.
 pub data Fault { problem: Problem, offset: Size? = none }
@@ -24,6 +26,8 @@ pub Problem is Shown {
       :wrong_form(name, kind) => "\"{name}\" has to be written as {written(name, kind)}"
       :never_closed(name) => "expected </{name}>"
       :never_opened(name) => "</{name}> has no <{name}> before it"
+      :missing(name, kind) => "{written(name, kind)} is required, but is missing"
+      :repeated(name) => "\"{name}\" may only be used once"
     }
   }
 }
