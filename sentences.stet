@@ -18,12 +18,14 @@ pub type Problem = problem.Problem
 pub type Part<Element: Owned> { name: Text, rule: Rule, element: Element? }
 
 // Declares something that goes around words, such as a link. It's written <name>words</name>.
+// Text and values can always go inside it, but a wrapper or an object only if `may_hold` names it.
 pub fn wrapper<Element: Owned>(
   name: Str,
   take element: Element,
   occurs: Occurs = :once,
+  may_hold: [Text] = [],
 ) -> Part<Element> {
-  Part { name, rule: Rule { kind: :wrapper, occurs }, element }
+  Part { name, rule: Rule { kind: :wrapper, occurs, may_hold: Set.of(may_hold) }, element }
 }
 
 // Declares something that stands by itself, such as an icon or an input. It's written <name/>.
@@ -44,13 +46,14 @@ pub fn value<Element: Owned>(name: Str, occurs: Occurs = :at_least_once) -> Part
 pub type Declaration<Element: Owned> { rules: Frozen<Rules>, elements: Frozen<Map<Text, Element>> }
 
 // A programmer's mistake in a list of parts.
-pub type DeclarationError = invalid_name(Text) | declared_twice(Text)
+pub type DeclarationError = invalid_name(Text) | declared_twice(Text) | holds_undeclared(Text)
 
 pub DeclarationError is Shown {
   fn text(self) -> Text {
     match self {
       :invalid_name(name) => "\"{name}\" isn't a name made of letters, digits and underscores"
       :declared_twice(name) => "\"{name}\" is declared twice"
+      :holds_undeclared(name) => "a wrapper may hold \"{name}\", which isn't declared"
     }
   }
 }
@@ -64,6 +67,12 @@ pub fn Declaration.new(take parts: List<Part<Element>>) -> Declaration<Element>
     if rules.has(name) { fail :declared_twice(name) }
     rules[name] = rule
     if take element is some(given) { elements[name] = given }
+  }
+
+  for _, rule in rules {
+    for inner in rule.may_hold {
+      if not rules.has(inner) { fail :holds_undeclared(inner) }
+    }
   }
 
   Declaration { rules: Frozen.of(rules), elements: Frozen.of(elements) }

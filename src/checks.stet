@@ -11,7 +11,7 @@ pub table Occurs | is_required: Bool | may_repeat: Bool {
   any_number     | false             | true
 }
 
-pub data Rule { kind: Kind, occurs: Occurs }
+pub data Rule { kind: Kind, occurs: Occurs, may_hold: Set<Text> = Set() }
 
 // The rule for each declared name.
 pub type Rules = Map<Text, Rule>
@@ -26,6 +26,7 @@ pub fn check_tokens(tokens: [Token], rules: Rules) fails Fault {
   check_names(tokens, rules)
   check_pairs(tokens)
   check_counts(tokens, rules)
+  check_nesting(tokens, rules)
 }
 
 fn check_names(tokens: [Token], rules: Rules) fails Fault {
@@ -68,6 +69,25 @@ fn check_counts(tokens: [Token], rules: Rules) fails Fault {
     if rule.occurs.is_required and not used.has(name) {
       fail Fault { problem: :missing(name, rule.kind) }
     }
+  }
+}
+
+// Every wrapper around a part has to allow it, or emphasis could be used to put a link inside a
+// link. Counting how often each is open, rather than searching a stack, keeps deep nesting fast.
+fn check_nesting(tokens: [Token], rules: Rules) fails Fault {
+  var depths = Map<Text, Int>()
+  for token in tokens {
+    :tag(tag) = token else continue
+    if tag.form is :open | :object {
+      for outer, depth in depths {
+        if depth > 0 and not rule_for(rules, outer).may_hold.has(tag.name) {
+          fail tag.fault(:not_allowed_inside(tag.name, outer))
+        }
+      }
+    }
+
+    if tag.form is :open { depths.get_or_insert(tag.name, 0) += 1 }
+    if tag.form is :close { depths.get_or_insert(tag.name, 0) -= 1 }
   }
 }
 

@@ -13,6 +13,7 @@ pub type Problem =
   | never_opened(Text)
   | missing(Text, Kind)
   | repeated(Text)
+  | not_allowed_inside(Text, Text)  // The inner part comes first.
 
 // A problem, and the offset in bytes of where it is, unless it's about the whole translation.
 pub data Fault { problem: Problem, offset: Size? = none }
@@ -28,6 +29,7 @@ pub Problem is Shown {
       :never_opened(name) => "</{name}> has no <{name}> before it"
       :missing(name, kind) => "{written(name, kind)} is required, but is missing"
       :repeated(name) => "\"{name}\" may only be used once"
+      :not_allowed_inside(inner, outer) => "\"{inner}\" can't go inside <{outer}>"
     }
   }
 }
