@@ -25,3 +25,8 @@
 - A backslash that isn't before one of `< > { } \` is text.
 - A value whose name wasn't declared is ignored, so several sentences can share one list of values.
   A name that's given twice is refused.
+- A blank translation is rejected even if every part is optional, since catalogs use one to mean
+  "not translated yet". Spaces, control characters and zero-width characters are all blank.
+- Every use of a required wrapper needs content. An optional one may be empty, and is still built.
+- Only a translation's first problem is reported. They're looked for in this order: syntax, names,
+  pairing, content, counts and nesting.

@@ -1,5 +1,6 @@
 // Decides whether a translation's tokens keep the rules that the programmer declared.
 
+import unicode
 import ./problem { Fault, Kind }
 import ./syntax { Form, Token }
 
@@ -25,6 +26,7 @@ table kind_of(form: Form) -> Kind {
 pub fn check_tokens(tokens: [Token], rules: Rules) fails Fault {
   check_names(tokens, rules)
   check_pairs(tokens)
+  check_content(tokens, rules)
   check_counts(tokens, rules)
   check_nesting(tokens, rules)
 }
@@ -51,6 +53,40 @@ fn check_pairs(tokens: [Token]) fails Fault {
   }
 
   if open.pop() is some(name) { fail Fault { problem: :never_closed(name) } }
+}
+
+// A link with nothing to click is no better than a missing one.
+fn check_content(tokens: [Token], rules: Rules) fails Fault {
+  if not tokens.any(is_content) { fail Fault { problem: :blank } }
+
+  // This many of the innermost open wrappers have had no content yet.
+  var unfilled = 0
+  for token in tokens {
+    if is_content(token) { unfilled = 0 }
+    :tag(tag) = token else continue
+    if tag.form is :open { unfilled += 1 }
+    if tag.form is :close and unfilled > 0 {
+      if rule_for(rules, tag.name).occurs.is_required { fail tag.fault(:empty(tag.name)) }
+      unfilled -= 1
+    }
+  }
+}
+
+fn is_content(token: Token) -> Bool {
+  match token {
+    :text(text) => text.chars.any(is_visible)
+    :tag(tag) => tag.form is :object | :value
+  }
+}
+
+// Unicode counts this as a symbol, though it's drawn as a space.
+const braille_blank = '\u{2800}'
+
+fn is_visible(c: Char) -> Bool {
+  not (c.is_space()
+    or c == braille_blank
+    or unicode.is_default_ignorable(c)
+    or unicode.category(c) is :control)
 }
 
 fn check_counts(tokens: [Token], rules: Rules) fails Fault {

@@ -11,6 +11,8 @@ pub type Problem =
   | wrong_form(Text, Kind)
   | never_closed(Text)
   | never_opened(Text)
+  | blank
+  | empty(Text)
   | missing(Text, Kind)
   | repeated(Text)
   | not_allowed_inside(Text, Text)  // The inner part comes first.
@@ -27,6 +29,8 @@ pub Problem is Shown {
       :wrong_form(name, kind) => "\"{name}\" has to be written as {written(name, kind)}"
       :never_closed(name) => "expected </{name}>"
       :never_opened(name) => "</{name}> has no <{name}> before it"
+      :blank => "the translation is blank"
+      :empty(name) => "<{name}> is required, but has nothing visible inside it"
       :missing(name, kind) => "{written(name, kind)} is required, but is missing"
       :repeated(name) => "\"{name}\" may only be used once"
       :not_allowed_inside(inner, outer) => "\"{inner}\" can't go inside <{outer}>"

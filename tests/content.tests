@@ -1,0 +1,33 @@
+import sentences { Part, object, value, wrapper }
+import ./helpers { Element, problem_with }
+
+const parts: List<Part<Element>> = [
+  wrapper("terms", :link("/terms"), may_hold: ["b", "icon"]),
+  wrapper("b", :bold, occurs: :any_number),
+  object("icon", :icon, occurs: :any_number),
+  value("name", occurs: :any_number),
+]
+
+const blanks: List<Text> = [
+  "",
+  " \t\n",
+  "\u{a0}\u{3000}",
+  "\u{200b}\u{200f}",
+  "\u{3164}",
+  "\u{2800}",
+  "\u{7}",
+  "<b> </b>",
+]
+
+test "a required link can't be hidden by leaving it blank" {
+  expect problem_with("Read <terms>{each(blanks)}</terms> this", parts) == :empty("terms")
+}
+
+test "words, a value or an object can fill a required link" {
+  content = each("a", "→", `{name}`, "<icon/>", "<b>a</b>", "<b></b>a", "a<b></b>")
+  expect problem_with("<terms>{content}</terms>", parts) is none
+}
+
+test "a blank translation is rejected, even if nothing is required" {
+  expect problem_with(each(blanks), [wrapper("b", :bold, occurs: :any_number)]) == :blank
+}
