@@ -30,3 +30,4 @@
 - Every use of a required wrapper needs content. An optional one may be empty, and is still built.
 - Only a translation's first problem is reported. They're looked for in this order: syntax, names,
   pairing, content, counts and nesting.
+- Languages are tried exactly as they're listed, so one that's listed twice is tried twice.

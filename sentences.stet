@@ -112,6 +112,39 @@ fn checked_tokens(source: Str, rules: Rules) -> List<Token> fails Fault {
   tokens
 }
 
+// None of the languages had a usable translation. Those that had none at all have no rejection.
+pub data NoUsableTranslation { languages: List<Text>, rejections: List<Rejection> }
+
+pub NoUsableTranslation is Shown {
+  fn text(self) -> Text {
+    reasons = @rejections.map(rejection => "; {rejection}").join("")
+    "no usable translation in [{@languages.join(", ")}]{reasons}"
+  }
+}
+
+// Returns the sentence in the first of the languages that has a usable translation.
+//
+// - `translation_for` returns a language's translation of this sentence, if it has one.
+// - `report` is told of each translation that's rejected on the way.
+pub fn Declaration.choose<Element: Owned, E>(
+  self,
+  languages: [Text],
+  translation_for: fn(Str) -> Text? fails E,
+  report: fn(Rejection) fails E,
+) -> Sentence<Element> fails NoUsableTranslation | E {
+  var rejections = List<Rejection>()
+  for language in languages {
+    source = translation_for(language) else continue
+    return @check(language, source) catch rejection {
+      report(rejection)
+      rejections.push(rejection)
+      continue
+    }
+  }
+
+  fail NoUsableTranslation { languages, rejections }
+}
+
 // A programmer's mistake in the values for a sentence. It's the same in every language, so trying
 // one language finds it.
 pub type ValueError = not_given(Text) | given_twice(Text)
