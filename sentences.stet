@@ -8,6 +8,7 @@ import ./src/checks { Rule, Rules, check_tokens }
 import ./src/output { assemble }
 import ./src/problem { Fault }
 import ./src/syntax { Token, is_name, tokenize }
+import ./src/validity
 
 pub type Occurs = checks.Occurs
 pub type Kind = problem.Kind
@@ -84,6 +85,7 @@ pub type Sentence<Element: Owned> {
   declaration: Declaration<Element>,
   tokens: List<Token>,
 }
+  claim validity.keeps_rules(@tokens, @declaration.rules.value)
 
 // Why a translation can't be used. It has no position if the problem is with the whole of it.
 pub data Rejection { language: Text, problem: Problem, position: scan.Position? }

@@ -3,6 +3,7 @@
 import unicode
 import ./problem { Fault, Kind }
 import ./syntax { Form, Token }
+import ./validity
 
 // How many times a translation may use a part.
 pub table Occurs | is_required: Bool | may_repeat: Bool {
@@ -24,6 +25,11 @@ table kind_of(form: Form) -> Kind {
 }
 
 pub fn check_tokens(tokens: [Token], rules: Rules) fails Fault {
+  claim if succeeds { validity.keeps_rules(tokens, rules) }
+  claim if validity.keeps_rules(tokens, rules) {
+    succeeds or fails Fault { problem: :blank | :empty(_), .. }
+  }
+
   check_names(tokens, rules)
   check_pairs(tokens)
   check_content(tokens, rules)
@@ -32,6 +38,8 @@ pub fn check_tokens(tokens: [Token], rules: Rules) fails Fault {
 }
 
 fn check_names(tokens: [Token], rules: Rules) fails Fault {
+  claim succeeds == validity.has_only_declared(tokens, rules)
+
   for token in tokens {
     :tag(tag) = token else continue
     rule = rules.get(tag.name) else fail tag.fault(:undeclared(tag.name))
@@ -40,11 +48,16 @@ fn check_names(tokens: [Token], rules: Rules) fails Fault {
 }
 
 fn check_pairs(tokens: [Token]) fails Fault {
+  claim succeeds == validity.is_paired(tokens)
+
   var open = List<Text>()
-  for token in tokens {
+  for at, token in tokens {
+    invariant validity.open_after(tokens[..at]) == open
+
     :tag(tag) = token else continue
     if tag.form is :open { open.push(tag.name) }
     if tag.form is :close {
+      proof validity.mismatch_is_final(tokens, at + 1)
       innermost = open.pop() else fail tag.fault(:never_opened(tag.name))
       if innermost == tag.name { continue }
       if open.has(tag.name) { fail tag.fault(:never_closed(innermost)) }
@@ -90,8 +103,17 @@ fn is_visible(c: Char) -> Bool {
 }
 
 fn check_counts(tokens: [Token], rules: Rules) fails Fault {
+  claim succeeds
+    == (validity.has_all_required(tokens, rules) and validity.repeats_as_allowed(tokens, rules))
+
   var used = Set<Text>()
-  for token in tokens {
+  for at, token in tokens {
+    invariant every name: Text {
+      used.has(name) == (validity.use_count(tokens[..at], name) > 0)
+    }
+
+    invariant validity.repeats_as_allowed(tokens[..at], rules)
+
     :tag(tag) = token else continue
     if tag.form is :close { continue }
     if used.has(tag.name) and not rule_for(rules, tag.name).occurs.may_repeat {
@@ -111,11 +133,23 @@ fn check_counts(tokens: [Token], rules: Rules) fails Fault {
 // Every wrapper around a part has to allow it, or emphasis could be used to put a link inside a
 // link. Counting how often each is open, rather than searching a stack, keeps deep nesting fast.
 fn check_nesting(tokens: [Token], rules: Rules) fails Fault {
+  claim succeeds == validity.nests_as_allowed(tokens, rules)
+
   var depths = Map<Text, Int>()
-  for token in tokens {
+  for at, token in tokens {
+    invariant every name: Text {
+      (depths.get(name) else 0) == validity.depth_after(tokens[..at], name)
+    }
+
+    invariant every done in 0..at { validity.may_follow(tokens[..done], tokens[done], rules) }
+
     :tag(tag) = token else continue
     if tag.form is :open | :object {
       for outer, depth in depths {
+        invariant every name, rule in rules {
+          if not _rest.has(name) and (depths.get(name) else 0) > 0 { rule.may_hold.has(tag.name) }
+        }
+
         if depth > 0 and not rule_for(rules, outer).may_hold.has(tag.name) {
           fail tag.fault(:not_allowed_inside(tag.name, outer))
         }
