@@ -100,6 +100,11 @@ pub Rejection is Shown {
 // Checks one translation, and fails with the first problem that it finds. The language is only a
 // label for the result.
 pub fn Declaration.check(self, language: Str, source: Str) -> Sentence<Element> fails Rejection {
+  claim terminates
+  claim if succeeds {
+    result.language == language and identical(result.declaration, self)
+  }
+
   tokens = checked_tokens(source, @rules.value) catch fault {
     position = fault.offset.map(offset => scan.position(source, offset))
     fail Rejection { language, problem: fault.problem, position }

@@ -24,11 +24,18 @@ fn is_name_char(c: Char) -> Bool { unicode.is_letter(c) or c.is_digit() or c == 
 
 pub fn tokenize(source: Str) -> List<Token> fails Fault {
   var input = scan.new(source), tokens = List<Token>()
-  while not input.is_at_end() { tokens.push(read_token(edit input)) }
+  while not input.is_at_end() {
+    decreases input.remaining()
+
+    tokens.push(read_token(edit input))
+  }
+
   tokens
 }
 
 fn read_token(edit input: Scanner) -> Token fails Fault {
+  claim if succeeds and old input.remaining() > 0 { input.remaining() < old input.remaining() }
+
   offset = input.offset()
   if input.eat("<") { return read_after_angle(edit input, offset) }
   if input.eat(`\`) { return :text(read_after_backslash(edit input)) }
