@@ -2,6 +2,8 @@
 // file gives it some. The package's users can't import it.
 
 import ./sentences { Declaration, Rejection, Sentence }
+import ./src/output { assemble }
+import ./src/syntax { Token }
 
 spec fn is_usable(declaration: Declaration<Int>, catalog: Map<Text, Text>, language: Str) -> Bool {
   catalog.get(language) is some(source) and declaration.check(language, source) succeeds
@@ -19,4 +21,31 @@ pub fn choose_from_catalog(
   claim if succeeds and first is some(at) { result.language == languages[at] }
 
   declaration.choose(languages, language => catalog.get(language), _ => {})
+}
+
+pub fn elements_built(
+  tokens: [Token],
+  elements: Map<Text, Int>,
+  values: Map<Text, Text>,
+) -> List<Int> {
+  // Whatever the values are, one element is built for each wrapper and object in the translation,
+  // and it's a declared one.
+  claim result.size == tokens.count(token => token is :tag(tag) and tag.form is :close | :object)
+  claim every element in result {
+    any _, declared in elements { declared == element }
+  }
+
+  var built = List<Int>()
+  _ = assemble(
+    tokens,
+    elements,
+    values,
+    _ => 0,
+    (element, _) => {
+      built.push(element)
+      0
+    },
+  )
+
+  built
 }

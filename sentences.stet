@@ -61,6 +61,18 @@ pub DeclarationError is Shown {
 
 pub fn Declaration.new(take parts: List<Part<Element>>) -> Declaration<Element>
     fails DeclarationError {
+  claim if succeeds {
+    every part in old parts {
+      identical(result.rules.value.get(part.name), some(part.rule))
+    }
+  }
+
+  claim if succeeds {
+    every name, _ in result.rules.value {
+      any part in old parts { part.name == name }
+    }
+  }
+
   var rules = Map<Text, Rule>(), elements = Map<Text, Element>()
   for part in take parts {
     Part { name, rule, element } = take part
