@@ -52,9 +52,9 @@ pub type DeclarationError = invalid_name(Text) | declared_twice(Text) | holds_un
 pub DeclarationError is Shown {
   fn text(self) -> Text {
     match self {
-      :invalid_name(name) => "\"{name}\" isn't a name made of letters, digits and underscores"
-      :declared_twice(name) => "\"{name}\" is declared twice"
-      :holds_undeclared(name) => "a wrapper may hold \"{name}\", which isn't declared"
+      :invalid_name(name) => "'{name}' isn't a name made of letters, digits and underscores"
+      :declared_twice(name) => "'{name}' is declared twice"
+      :holds_undeclared(name) => "a wrapper may hold '{name}', which isn't declared"
     }
   }
 }
@@ -171,8 +171,8 @@ pub type ValueError = not_given(Text) | given_twice(Text)
 pub ValueError is Shown {
   fn text(self) -> Text {
     match self {
-      :not_given(name) => "no value was given for \"{name}\""
-      :given_twice(name) => "two values were given for \"{name}\""
+      :not_given(name) => "no value was given for '{name}'"
+      :given_twice(name) => "two values were given for '{name}'"
     }
   }
 }

@@ -25,15 +25,15 @@ pub Problem is Shown {
     match self {
       :malformed_tag => `expected <name>, </name> or <name/>, or \< for the sign itself`
       :malformed_value => `expected {name}, or \{ or \} for the brace itself`
-      :undeclared(name) => "this sentence has no part named \"{name}\""
-      :wrong_form(name, kind) => "\"{name}\" has to be written as {written(name, kind)}"
+      :undeclared(name) => "this sentence has no part named '{name}'"
+      :wrong_form(name, kind) => "'{name}' has to be written as {written(name, kind)}"
       :never_closed(name) => "expected </{name}>"
       :never_opened(name) => "</{name}> has no <{name}> before it"
       :blank => "the translation is blank"
       :empty(name) => "<{name}> is required, but has nothing visible inside it"
       :missing(name, kind) => "{written(name, kind)} is required, but is missing"
-      :repeated(name) => "\"{name}\" may only be used once"
-      :not_allowed_inside(inner, outer) => "\"{inner}\" can't go inside <{outer}>"
+      :repeated(name) => "'{name}' may only be used once"
+      :not_allowed_inside(inner, outer) => "'{inner}' can't go inside <{outer}>"
     }
   }
 }

@@ -30,7 +30,7 @@ test "each unusable translation is reported, and none of it is rendered" {
   expect tree(sentence) == [:text("Read the "), :element(:link("/terms"), [:text("terms")])]
   expect reports == [
     "ca: <terms>…</terms> is required, but is missing",
-    `gl, line 1, column 29: this sentence has no part named "ad"`,
+    `gl, line 1, column 29: this sentence has no part named 'ad'`,
   ]
 }
 

@@ -51,5 +51,5 @@ test "tags have to pair up without overlapping" {
 test "a rejection gives the language, and the place in lines and characters" {
   declaration = Declaration(parts)
   expect declaration.check("fr", "Lisez\nçà <name/>") fails rejection
-    and "{rejection}" == `fr, line 2, column 4: "name" has to be written as {name}`
+    and "{rejection}" == `fr, line 2, column 4: 'name' has to be written as {name}`
 }
