@@ -23,13 +23,10 @@ pub fn is_name(name: Str) -> Bool { not name.is_empty() and name.chars.all(is_na
 fn is_name_char(c: Char) -> Bool { unicode.is_letter(c) or c.is_digit() or c == '_' }
 
 pub fn tokenize(source: Str) -> List<Token> fails Fault {
+  claim terminates
+
   var input = scan.new(source), tokens = List<Token>()
-  while not input.is_at_end() {
-    decreases input.remaining()
-
-    tokens.push(read_token(edit input))
-  }
-
+  while not input.is_at_end() { tokens.push(read_token(edit input)) }
   tokens
 }
 
