@@ -1,0 +1,45 @@
+// Prints a sign-up prompt as HTML for four readers. Two of the translations are broken, and the
+// user's name looks like a tag.
+
+import markup
+import sentences { Declaration, object, value, wrapper }
+
+type Element = link(Text) | strong | checkbox
+
+const catalog: Map<Text, Text> = Map.of_pairs([
+  ("en", `<agree/> {name}, read <terms>our <b>terms</b></terms> before joining.`),
+  ("ja", `{name}さん、参加する前に<terms>利用規約</terms>をお読みください。<agree/>`),
+  ("fr", `<agree/> {name}, lisez nos conditions avant de vous inscrire.`),
+  ("de", `<agree/> {name}, lies <terms>die AGB</terms> und <shop>kauf ein</shop>.`),
+])
+
+fn text_html(text: Str) -> Html { "{text}" }
+
+fn element_html(element: Element, children: List<Html>) -> Html {
+  match element {
+    :link(url) => "<a href='{url}'>{children}</a>"
+    :strong => "<strong>{children}</strong>"
+    :checkbox => "<input type='checkbox' name='agree'>"
+  }
+}
+
+fn main() {
+  prompt = Declaration<Element>([
+    wrapper("terms", :link("/terms"), may_hold: ["b"]),
+    wrapper("b", :strong, occurs: :any_number),
+    object("agree", :checkbox),
+    value("name"),
+  ])
+
+  for preferred in ["en", "ja", "fr", "de"] {
+    sentence = prompt.choose(
+      [preferred, "en"],
+      language => catalog.get(language),
+      rejection => Log.line("rejected {rejection}"),
+    )
+
+    pieces = sentence.render([("name", "<b>Ann</b>")], text_html, element_html)
+    paragraph: Html = "<p lang='{sentence.language}'>{pieces}</p>"
+    Console.print(paragraph.text())
+  }
+}
