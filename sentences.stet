@@ -117,6 +117,11 @@ pub fn Declaration.check(self, language: Str, source: Str) -> Sentence<Element> 
     result.language == language and identical(result.declaration, self)
   }
 
+  claim if succeeds { result.tokens == tokenize(source) }
+  claim if tokenize(source) returns found and validity.keeps_rules(found, @rules.value) {
+    succeeds or fails Rejection { problem: :blank | :empty(_), .. }
+  }
+
   tokens = checked_tokens(source, @rules.value) catch fault {
     position = fault.offset.map(offset => scan.position(source, offset))
     fail Rejection { language, problem: fault.problem, position }
