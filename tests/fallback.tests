@@ -1,4 +1,4 @@
-import sentences { Declaration, NoUsableTranslation, Rejection, Sentence, wrapper }
+import sentences { Declaration, NoUsableTranslation, Rejection, Sentence, object, wrapper }
 import ./helpers { Element, tree }
 
 const catalog: Map<Text, Text> = Map.of_pairs([
@@ -49,6 +49,30 @@ test "if nothing is usable, the failure has the reasons" {
   expect choose([], edit reports) fails NoUsableTranslation { languages: [], rejections: [] }
 }
 
+test "the failure's message has every reason, in order" {
+  var reports = List<Text>()
+  expect choose(["gl", "eu", "ca"], edit reports) fails NoUsableTranslation(failure)
+    and "{failure}"
+      == "no usable translation in [gl, eu, ca]"
+        + "; gl, line 1, column 29: this sentence has no part named 'ad'"
+        + "; ca: <terms>…</terms> is required, but is missing"
+}
+
+test "each language is looked up as it's listed, until one is usable" {
+  terms = declaration()
+  var asked = List<Text>()
+  _ = terms.choose(
+    ["eu", "ca", "ca", "es", "en"],
+    language => {
+      asked.push(language)
+      catalog.get(language)
+    },
+    _ => {},
+  )
+
+  expect asked == ["eu", "ca", "ca", "es"]
+}
+
 test "a strict caller can fail at the first rejection" {
   terms = declaration()
   expect terms.choose(
@@ -70,4 +94,66 @@ test "a lookup that fails isn't taken for a missing translation" {
     },
     _ => {},
   ) fails CatalogDown {}
+}
+
+// Each entry stands for a language. There's one for every kind of problem.
+table Entry          | source: Str?               | is_usable: Bool {
+  absent             | none                       | false
+  good               | "<terms>good</terms>"      | true
+  fine               | "<terms>fine</terms>"      | true
+  malformed_tag      | "<terms"                   | false
+  malformed_value    | `{`                        | false
+  undeclared         | "<ad/>"                    | false
+  wrong_form         | "<terms/>"                 | false
+  never_closed       | "<terms>a"                 | false
+  never_opened       | "a</terms>"                | false
+  blank              | ""                         | false
+  empty              | "a<terms></terms>"         | false
+  missing            | "a"                        | false
+  repeated           | "<terms>a</terms><i/><i/>" | false
+  not_allowed_inside | "<terms><i/></terms>"      | false
+}
+
+fn expect_every_rejection_reported(entries: [Entry]) {
+  prompt = Declaration<Element>([
+    wrapper("terms", :link("/terms")),
+    object("i", :icon, occurs: :at_most_once),
+  ])
+
+  winner = entries.find_where(entry => entry.is_usable)
+  var expected = List<Rejection>()
+  for entry in entries[..winner else entries.size] {
+    source = entry.source else continue
+    _ = prompt.check(entry.name, source) catch rejection {
+      expected.push(rejection)
+      continue
+    }
+
+    panic("{entry.name} should have been rejected")
+  }
+
+  languages = entries.map(entry => "{entry.name}")
+  var reports = List<Rejection>()
+  sentence = prompt.choose(
+    languages,
+    language => (try Entry.from_name(language)).source,
+    rejection => reports.push(rejection),
+  ) catch failure {
+    expect winner is none
+    expect reports == expected
+    expect failure == NoUsableTranslation { languages, rejections: expected }
+    return
+  }
+
+  expect reports == expected
+  expect winner is some(at) and sentence.language == languages[at]
+  expect tree(sentence) == [:element(:link("/terms"), [:text(sentence.language)])]
+}
+
+test "every kind of problem is reported, whether or not a later language is usable" {
+  expect_every_rejection_reported([each(Entry.all), each(Entry.all)])
+}
+
+test "any list of languages has its rejections reported in order" (entries: List<Entry>) {
+  expect_every_rejection_reported(entries)
 }
