@@ -118,9 +118,7 @@ pub fn Declaration.check(self, language: Str, source: Str) -> Sentence<Element> 
   }
 
   claim if succeeds { result.tokens == tokenize(source) }
-  claim if tokenize(source) returns found and validity.keeps_rules(found, @rules.value) {
-    succeeds or fails Rejection { problem: :blank | :empty(_), .. }
-  }
+  claim succeeds == (tokenize(source) returns found and validity.keeps_rules(found, @rules.value))
 
   tokens = checked_tokens(source, @rules.value) catch fault {
     position = fault.offset.map(offset => scan.position(source, offset))

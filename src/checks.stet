@@ -25,10 +25,7 @@ table kind_of(form: Form) -> Kind {
 }
 
 pub fn check_tokens(tokens: [Token], rules: Rules) fails Fault {
-  claim if succeeds { validity.keeps_rules(tokens, rules) }
-  claim if validity.keeps_rules(tokens, rules) {
-    succeeds or fails Fault { problem: :blank | :empty(_), .. }
-  }
+  claim succeeds == validity.keeps_rules(tokens, rules)
 
   check_names(tokens, rules)
   check_pairs(tokens)
@@ -70,11 +67,21 @@ fn check_pairs(tokens: [Token]) fails Fault {
 
 // A link with nothing to click is no better than a missing one.
 fn check_content(tokens: [Token], rules: Rules) fails Fault {
+  proved require validity.is_paired(tokens)
+  claim succeeds == (not validity.is_blank(tokens) and validity.fills_required(tokens, rules))
+
   if not tokens.any(is_content) { fail Fault { problem: :blank } }
 
   // This many of the innermost open wrappers have had no content yet.
   var unfilled = 0
-  for token in tokens {
+  for at, token in tokens {
+    invariant validity.counts_unfilled(tokens[..at], unfilled, rules)
+    invariant every done in 0..at {
+      not validity.closes_empty(tokens[..done], tokens[done], rules)
+    }
+
+    proof validity.mismatch_is_final(tokens, at + 1)
+    proof validity.unfilled_after_next(tokens, at)
     if is_content(token) { unfilled = 0 }
     :tag(tag) = token else continue
     if tag.form is :open { unfilled += 1 }
@@ -86,6 +93,8 @@ fn check_content(tokens: [Token], rules: Rules) fails Fault {
 }
 
 fn is_content(token: Token) -> Bool {
+  claim result == validity.shows_something(token)
+
   match token {
     :text(text) => text.chars.any(is_visible)
     :tag(tag) => tag.form is :object | :value
@@ -95,7 +104,7 @@ fn is_content(token: Token) -> Bool {
 // Unicode counts this as a symbol, though it's drawn as a space.
 const braille_blank = '\u{2800}'
 
-fn is_visible(c: Char) -> Bool {
+pub fn is_visible(c: Char) -> Bool {
   not (c.is_space()
     or c == braille_blank
     or unicode.is_default_ignorable(c)

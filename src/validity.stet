@@ -1,7 +1,7 @@
 // Defines what it means for a translation to keep its rules. The checks are proved against these
-// definitions, which are never run.
+// definitions, which are never run. They share only `is_visible` with the code.
 
-import ./checks { Rules }
+import ./checks { Rules, is_visible }
 import ./problem { Kind }
 import ./syntax { Form, Token }
 
@@ -80,10 +80,70 @@ pub proof fn mismatch_is_final(tokens: [Token], at: Int) {
   if at < tokens.size { mismatch_is_final(tokens[..tokens.size - 1], at) }
 }
 
+pub spec fn shows_something(token: Token) -> Bool {
+  match token {
+    :text(text) => any c in text.chars { is_visible(c) }
+    :tag(tag) => tag.form is :object | :value
+  }
+}
+
+pub spec fn is_blank(tokens: [Token]) -> Bool {
+  every token in tokens { not shows_something(token) }
+}
+
+pub spec fn is_tag(token: Token, form: Form, name: Str) -> Bool {
+  token is :tag(tag) and tag.form == form and tag.name == name
+}
+
+pub spec fn is_required(rules: Rules, name: Str) -> Bool {
+  rules.get(name) is some(rule) and rule.occurs is :once | :at_least_once
+}
+
+// Whether the tokens end with an opening tag of this name, and then nothing that a reader sees.
+pub spec fn is_unfilled(tokens: [Token], name: Str) -> Bool {
+  any start in 0..tokens.size {
+    is_tag(tokens[start], :open, name) and is_blank(tokens[start..])
+  }
+}
+
+pub spec fn closes_empty(before: [Token], token: Token, rules: Rules) -> Bool {
+  :tag(tag) = token else return false
+  tag.form is :close and is_required(rules, tag.name) and is_unfilled(before, tag.name)
+}
+
+pub spec fn fills_required(tokens: [Token], rules: Rules) -> Bool {
+  every at in 0..tokens.size { not closes_empty(tokens[..at], tokens[at], rules) }
+}
+
 pub spec fn keeps_rules(tokens: [Token], rules: Rules) -> Bool {
   has_only_declared(tokens, rules)
     and is_paired(tokens)
+    and not is_blank(tokens)
+    and fills_required(tokens, rules)
     and has_all_required(tokens, rules)
     and repeats_as_allowed(tokens, rules)
     and nests_as_allowed(tokens, rules)
+}
+
+// Whether the innermost `count` open wrappers are unfilled, and include each required one that is.
+pub spec fn counts_unfilled(tokens: [Token], count: Int, rules: Rules) -> Bool {
+  open = open_after(tokens) else return false
+  if not 0 <= count <= open.size { return false }
+  innermost = open[open.size - count..]
+  every name: Text {
+    if innermost.has(name) {
+      is_unfilled(tokens, name)
+    } else {
+      not (is_unfilled(tokens, name) and is_required(rules, name))
+    }
+  }
+}
+
+pub proof fn unfilled_after_next(tokens: [Token], at: Int) {
+  require 0 <= at < tokens.size
+  claim every name: Text {
+    is_unfilled(tokens[..at + 1], name)
+      == (is_tag(tokens[at], :open, name)
+        or (is_unfilled(tokens[..at], name) and not shows_something(tokens[at])))
+  }
 }
