@@ -7,6 +7,7 @@ import scan
 import ./src/checks { Rule, Rules, check_tokens }
 import ./src/output { assemble }
 import ./src/problem { Fault }
+import ./src/reasons
 import ./src/syntax { Token, is_name, tokenize }
 import ./src/validity
 
@@ -120,12 +121,29 @@ pub fn Declaration.check(self, language: Str, source: Str) -> Sentence<Element> 
   claim if succeeds { result.tokens == tokenize(source) }
   claim succeeds == (tokenize(source) returns found and validity.keeps_rules(found, @rules.value))
 
+  // The reason for a rejection is true, and so is its position.
+  claim if tokenize(source) returns found and fails rejection {
+    is_true_of(rejection, source, found, @rules.value)
+  }
+
+  claim if fails rejection { rejection.language == language }
+
   tokens = checked_tokens(source, @rules.value) catch fault {
     position = fault.offset.map(offset => scan.position(source, offset))
     fail Rejection { language, problem: fault.problem, position }
   }
 
   Sentence { language, declaration: self, tokens }
+}
+
+spec fn is_true_of(rejection: Rejection, source: Str, tokens: [Token], rules: Rules) -> Bool {
+  position =
+    rejection.position else return reasons.is_true_of_whole(rejection.problem, tokens, rules)
+  any at in 0..tokens.size {
+    tokens[at] is :tag(tag)
+      and scan.position(source, tag.offset) == position
+      and reasons.is_true_of_tag(rejection.problem, tokens[..at], tokens[at], rules)
+  }
 }
 
 fn checked_tokens(source: Str, rules: Rules) -> List<Token> fails Fault {

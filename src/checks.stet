@@ -2,6 +2,7 @@
 
 import unicode
 import ./problem { Fault, Kind }
+import ./reasons
 import ./syntax { Form, Token }
 import ./validity
 
@@ -26,6 +27,7 @@ table kind_of(form: Form) -> Kind {
 
 pub fn check_tokens(tokens: [Token], rules: Rules) fails Fault {
   claim succeeds == validity.keeps_rules(tokens, rules)
+  claim if fails fault { reasons.is_true(fault, tokens, rules) }
 
   check_names(tokens, rules)
   check_pairs(tokens)
@@ -36,6 +38,7 @@ pub fn check_tokens(tokens: [Token], rules: Rules) fails Fault {
 
 fn check_names(tokens: [Token], rules: Rules) fails Fault {
   claim succeeds == validity.has_only_declared(tokens, rules)
+  claim if fails fault { reasons.is_true(fault, tokens, rules) }
 
   for token in tokens {
     :tag(tag) = token else continue
@@ -46,6 +49,9 @@ fn check_names(tokens: [Token], rules: Rules) fails Fault {
 
 fn check_pairs(tokens: [Token]) fails Fault {
   claim succeeds == validity.is_paired(tokens)
+  claim if fails fault {
+    every rules: Rules { reasons.is_true(fault, tokens, rules) }
+  }
 
   var open = List<Text>()
   for at, token in tokens {
@@ -69,6 +75,7 @@ fn check_pairs(tokens: [Token]) fails Fault {
 fn check_content(tokens: [Token], rules: Rules) fails Fault {
   proved require validity.is_paired(tokens)
   claim succeeds == (not validity.is_blank(tokens) and validity.fills_required(tokens, rules))
+  claim if fails fault { reasons.is_true(fault, tokens, rules) }
 
   if not tokens.any(is_content) { fail Fault { problem: :blank } }
 
@@ -114,6 +121,7 @@ pub fn is_visible(c: Char) -> Bool {
 fn check_counts(tokens: [Token], rules: Rules) fails Fault {
   claim succeeds
     == (validity.has_all_required(tokens, rules) and validity.repeats_as_allowed(tokens, rules))
+  claim if fails fault { reasons.is_true(fault, tokens, rules) }
 
   var used = Set<Text>()
   for at, token in tokens {
@@ -143,6 +151,7 @@ fn check_counts(tokens: [Token], rules: Rules) fails Fault {
 // link. Counting how often each is open, rather than searching a stack, keeps deep nesting fast.
 fn check_nesting(tokens: [Token], rules: Rules) fails Fault {
   claim succeeds == validity.nests_as_allowed(tokens, rules)
+  claim if fails fault { reasons.is_true(fault, tokens, rules) }
 
   var depths = Map<Text, Int>()
   for at, token in tokens {
