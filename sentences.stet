@@ -18,6 +18,11 @@ pub type Problem = problem.Problem
 // Something that a translation can place by its name. Element is any type of yours, usually a
 // variant with a case for each link, style and widget.
 pub type Part<Element: Owned> { name: Text, rule: Rule, element: Element? }
+  claim (@element is none) == (@rule.kind is :value)
+
+spec fn Part.declares(self, name: Str, kind: Kind, occurs: Occurs) -> Bool {
+  @name == name and @rule.kind == kind and @rule.occurs == occurs
+}
 
 // Declares something that goes around words, such as a link. It's written <name>words</name>.
 // Text and values can always go inside it, but a wrapper or an object only if `may_hold` names it.
@@ -27,6 +32,9 @@ pub fn wrapper<Element: Owned>(
   occurs: Occurs = :once,
   may_hold: [Text] = [],
 ) -> Part<Element> {
+  claim result.declares(name, :wrapper, occurs) and identical(result.element, some(old element))
+  claim every inner: Text { result.rule.may_hold.has(inner) == may_hold.has(inner) }
+
   Part { name, rule: Rule { kind: :wrapper, occurs, may_hold: Set.of(may_hold) }, element }
 }
 
@@ -36,16 +44,22 @@ pub fn object<Element: Owned>(
   take element: Element,
   occurs: Occurs = :once,
 ) -> Part<Element> {
+  claim result.declares(name, :object, occurs) and identical(result.element, some(old element))
+  claim result.rule.may_hold.is_empty()
+
   Part { name, rule: Rule { kind: :object, occurs }, element }
 }
 
 // Declares text that you supply when you render, such as a user's name. It's written {name}.
 pub fn value<Element: Owned>(name: Str, occurs: Occurs = :at_least_once) -> Part<Element> {
+  claim result.declares(name, :value, occurs) and result.rule.may_hold.is_empty()
+
   Part { name, rule: Rule { kind: :value, occurs }, element: none }
 }
 
 // The parts of one sentence, which are the same in every language.
 pub type Declaration<Element: Owned> { rules: Frozen<Rules>, elements: Frozen<Map<Text, Element>> }
+  claim has_own_elements(@rules.value, @elements.value)
 
 // A programmer's mistake in a list of parts.
 pub type DeclarationError = invalid_name(Text) | declared_twice(Text) | holds_undeclared(Text)
@@ -60,11 +74,37 @@ pub DeclarationError is Shown {
   }
 }
 
+spec fn is_well_formed<Element: Owned>(parts: [Part<Element>]) -> Bool {
+  has_good_names(parts) and every part in parts {
+    every inner in part.rule.may_hold { has_part(parts, inner) }
+  }
+}
+
+spec fn has_good_names<Element: Owned>(parts: [Part<Element>]) -> Bool {
+  every at, part in parts {
+    is_name(part.name) and every earlier in 0..at { parts[earlier].name != part.name }
+  }
+}
+
+spec fn has_part<Element: Owned>(parts: [Part<Element>], name: Str) -> Bool {
+  any part in parts { part.name == name }
+}
+
+spec fn has_own_elements<Element: Owned>(rules: Rules, elements: Map<Text, Element>) -> Bool {
+  every name: Text {
+    elements.has(name) == (rules.get(name) is some(rule) and rule.kind is not :value)
+  }
+}
+
 pub fn Declaration.new(take parts: List<Part<Element>>) -> Declaration<Element>
     fails DeclarationError {
+  claim succeeds == is_well_formed(old parts)
+
+  // Each name has the rule and the element of its own part, and there are no other names.
   claim if succeeds {
     every part in old parts {
       identical(result.rules.value.get(part.name), some(part.rule))
+        and identical(result.elements.value.get(part.name), part.element)
     }
   }
 
@@ -75,7 +115,17 @@ pub fn Declaration.new(take parts: List<Part<Element>>) -> Declaration<Element>
   }
 
   var rules = Map<Text, Rule>(), elements = Map<Text, Element>()
-  for part in take parts {
+  for at, part in take parts {
+    spec done = (old parts)[..at]
+
+    invariant has_good_names(done)
+    invariant every name: Text { rules.has(name) == has_part(done, name) }
+    invariant has_own_elements(rules, elements)
+    invariant every earlier in done {
+      identical(rules.get(earlier.name), some(earlier.rule))
+        and identical(elements.get(earlier.name), earlier.element)
+    }
+
     Part { name, rule, element } = take part
     if not is_name(name) { fail :invalid_name(name) }
     if rules.has(name) { fail :declared_twice(name) }
@@ -84,6 +134,10 @@ pub fn Declaration.new(take parts: List<Part<Element>>) -> Declaration<Element>
   }
 
   for _, rule in rules {
+    invariant every name, outer in rules {
+      _rest.has(name) or every inner in outer.may_hold { rules.has(inner) }
+    }
+
     for inner in rule.may_hold {
       if not rules.has(inner) { fail :holds_undeclared(inner) }
     }
