@@ -1,7 +1,7 @@
 // The prover checks a function that takes closures only for the closures that it's given, so this
 // file gives it some. The package's users can't import it.
 
-import ./sentences { Declaration, Rejection, Sentence }
+import ./sentences { Declaration, NoUsableTranslation, Rejection, Sentence }
 import ./src/output { assemble }
 import ./src/syntax { Token }
 
@@ -9,10 +9,20 @@ spec fn is_usable(declaration: Declaration<Int>, catalog: Map<Text, Text>, langu
   catalog.get(language) is some(source) and declaration.check(language, source) succeeds
 }
 
+spec fn rejection_of(
+  declaration: Declaration<Int>,
+  catalog: Map<Text, Text>,
+  language: Str,
+) -> Rejection? {
+  source = try catalog.get(language)
+  if declaration.check(language, source) fails rejection { rejection } else { none }
+}
+
 pub fn choose_from_catalog(
   declaration: Declaration<Int>,
   languages: [Text],
   catalog: Map<Text, Text>,
+  edit reports: List<Rejection>,
 ) -> Sentence<Int> {
   // A reader gets the first of their languages that's usable, and nothing only if none is.
   spec first = languages.find_where(language => is_usable(declaration, catalog, language))
@@ -20,7 +30,26 @@ pub fn choose_from_catalog(
   claim succeeds == (first is not none)
   claim if succeeds and first is some(at) { result.language == languages[at] }
 
-  declaration.choose(languages, language => catalog.get(language), _ => {})
+  // The sentence is that language's own translation.
+  claim if succeeds {
+    catalog.get(result.language) is some(source)
+      and identical(result, declaration.check(result.language, source))
+  }
+
+  // Every rejection on the way is reported, once and in order, and a failure has them all.
+  spec passed_over = languages[..first else languages.size]
+  spec rejections = passed_over.filter_map(language => rejection_of(declaration, catalog, language))
+
+  claim reports == old reports + rejections
+  claim if fails NoUsableTranslation(failure) {
+    failure.languages == languages and failure.rejections == rejections
+  }
+
+  declaration.choose(
+    languages,
+    language => catalog.get(language),
+    rejection => reports.push(rejection),
+  )
 }
 
 pub fn elements_built(
