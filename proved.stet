@@ -2,7 +2,6 @@
 // file gives it some. The package's users can't import it.
 
 import ./sentences { Declaration, NoUsableTranslation, Rejection, Sentence }
-import ./src/output { assemble }
 import ./src/syntax { Token }
 
 spec fn is_usable(declaration: Declaration<Int>, catalog: Map<Text, Text>, language: Str) -> Bool {
@@ -52,22 +51,26 @@ pub fn choose_from_catalog(
   )
 }
 
-pub fn elements_built(
-  tokens: [Token],
-  elements: Map<Text, Int>,
-  values: Map<Text, Text>,
-) -> List<Int> {
-  // Whatever the values are, one element is built for each wrapper and object in the translation,
-  // and it's a declared one.
-  claim result.size == tokens.count(token => token is :tag(tag) and tag.form is :close | :object)
-  claim every element in result {
-    any _, declared in elements { declared == element }
+// A wrapper is built when it closes, since its children have to be built first.
+spec fn element_for(token: Token, declaration: Declaration<Int>) -> Int? {
+  :tag(tag) = token else return none
+  if tag.form is :close | :object { declaration.elements.value.get(tag.name) } else { none }
+}
+
+pub fn elements_built(sentence: Sentence<Int>, values: [(Str, Str)]) -> List<Int> {
+  // Whatever the values are, each wrapper and object is built once, from the element that was
+  // declared for its name, and nothing else is built.
+  claim if succeeds {
+    result == sentence.tokens.filter_map(token => element_for(token, sentence.declaration))
+  }
+
+  claim if succeeds {
+    result.size
+      == sentence.tokens.count(token => token is :tag(tag) and tag.form is :close | :object)
   }
 
   var built = List<Int>()
-  _ = assemble(
-    tokens,
-    elements,
+  _ = sentence.render(
     values,
     _ => 0,
     (element, _) => {

@@ -57,8 +57,12 @@ pub fn value<Element: Owned>(name: Str, occurs: Occurs = :at_least_once) -> Part
   Part { name, rule: Rule { kind: :value, occurs }, element: none }
 }
 
-// The parts of one sentence, which are the same in every language.
-pub type Declaration<Element: Owned> { rules: Frozen<Rules>, elements: Frozen<Map<Text, Element>> }
+// The parts of one sentence, which are the same in every language. Its fields and a Sentence's are
+// `internal` so that the claims in proved.stet can read them.
+pub type Declaration<Element: Owned> {
+  internal readonly rules: Frozen<Rules>,
+  internal readonly elements: Frozen<Map<Text, Element>>,
+}
   claim has_own_elements(@rules.value, @elements.value)
 
 // A programmer's mistake in a list of parts.
@@ -149,8 +153,8 @@ pub fn Declaration.new(take parts: List<Part<Element>>) -> Declaration<Element>
 // A translation that has passed its check, and can be rendered any number of times.
 pub type Sentence<Element: Owned> {
   pub readonly language: Text,
-  declaration: Declaration<Element>,
-  tokens: List<Token>,
+  internal readonly declaration: Declaration<Element>,
+  internal readonly tokens: List<Token>,
 }
   claim validity.keeps_rules(@tokens, @declaration.rules.value)
 
