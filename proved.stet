@@ -1,8 +1,14 @@
 // The prover checks a function that takes closures only for the closures that it's given, so this
 // file gives it some. The package's users can't import it.
 
-import ./sentences { Declaration, NoUsableTranslation, Rejection, Sentence }
+part proofs/rendering
+
+import ./sentences {
+  Declaration, NoUsableTranslation, Rejection, Sentence, gives_each_once, values_by_name,
+}
+import ./src/output { assemble }
 import ./src/syntax { Token }
+import ./src/validity
 
 spec fn is_usable(declaration: Declaration<Int>, catalog: Map<Text, Text>, language: Str) -> Bool {
   catalog.get(language) is some(source) and declaration.check(language, source) succeeds
@@ -58,6 +64,9 @@ spec fn element_for(token: Token, declaration: Declaration<Int>) -> Int? {
 }
 
 pub fn elements_built(sentence: Sentence<Int>, values: [(Str, Str)]) -> List<Int> {
+  // Only the names of the values can make it fail, and never their text or the language.
+  claim succeeds == gives_each_once(values, sentence.declaration.rules.value)
+
   // Whatever the values are, each wrapper and object is built once, from the element that was
   // declared for its name, and nothing else is built.
   claim if succeeds {
@@ -80,4 +89,53 @@ pub fn elements_built(sentence: Sentence<Int>, values: [(Str, Str)]) -> List<Int
   )
 
   built
+}
+
+// An output that loses nothing: each byte of text, and where each element starts and ends.
+pub type Mark = byte(u8) | start | end(Int)
+pub type Marks = List<Mark>
+
+// The proof has to name a type that the two functions below could fail with, though they never do.
+pub data Failure {}
+
+fn text_marks(text: Str) -> Marks { text.bytes.map(byte => Mark.byte(byte)) }
+
+fn element_marks(element: Int, take children: List<Marks>) -> Marks {
+  var marks: Marks = [:start]
+  marks.append(children.flat_map(child => child))
+  marks.push(:end(element))
+  marks
+}
+
+spec fn joined(pieces: [Marks]) -> [Mark] { pieces.flat_map(piece => piece) }
+
+spec fn as_text(bytes: [u8]) -> [Mark] { bytes.map(byte => Mark.byte(byte)) }
+
+// The defaults are never used for a Sentence, which has an element or a value for each of its tags.
+spec fn marks_for(token: Token, elements: Map<Text, Int>, values: Map<Text, Text>) -> [Mark] {
+  match token {
+    :text(text) => as_text(text.bytes)
+    :tag(tag) => match tag.form {
+      :value => as_text((values.get(tag.name) else "").bytes)
+      :open => [Mark.start]
+      :close => [Mark.end(elements.get(tag.name) else 0)]
+      :object => [Mark.start, Mark.end(elements.get(tag.name) else 0)]
+    }
+  }
+}
+
+// The output is the translation, in its order and nesting, with nothing lost or added. Each tag has
+// its own element, and each value is there as text, byte for byte.
+pub proof fn renders_as_written(sentence: Sentence<Int>, values: [(Str, Str)]) {
+  spec elements = sentence.declaration.elements.value
+  spec rules = sentence.declaration.rules.value
+
+  claim if sentence.render<Marks, Failure>(values, text_marks, element_marks) returns pieces {
+    values_by_name(values, rules) returns by_name
+      and joined(pieces) == sentence.tokens.flat_map(token => marks_for(token, elements, by_name))
+  }
+
+  if values_by_name(values, rules) returns by_name {
+    assembles_as_written(sentence.tokens, elements, by_name)
+  }
 }

@@ -271,9 +271,33 @@ pub fn Sentence.render<Element: Owned, Output: Owned, E>(
   assemble(@tokens, @declaration.elements.value, by_name, text, element)
 }
 
-fn values_by_name(values: [(Str, Str)], rules: Rules) -> Map<Text, Text> fails ValueError {
+internal spec fn gives_each_once(values: [(Str, Str)], rules: Rules) -> Bool {
+  has_no_repeats(values) and every name, rule in rules {
+    if rule.kind is :value { gives(values, name) }
+  }
+}
+
+spec fn has_no_repeats(values: [(Str, Str)]) -> Bool {
+  every at, pair in values {
+    every earlier in 0..at { values[earlier].0 != pair.0 }
+  }
+}
+
+spec fn gives(values: [(Str, Str)], name: Str) -> Bool {
+  any pair in values { pair.0 == name }
+}
+
+internal fn values_by_name(values: [(Str, Str)], rules: Rules) -> Map<Text, Text> fails ValueError {
+  claim succeeds == gives_each_once(values, rules)
+  claim if succeeds {
+    every pair in values { result.get(pair.0) == pair.1 }
+  }
+
   var by_name = Map<Text, Text>()
-  for (name, text) in values {
+  for at, (name, text) in values {
+    invariant has_no_repeats(values[..at])
+    invariant every other: Text { by_name.has(other) == gives(values[..at], other) }
+
     if by_name.has(name) { fail :given_twice(name) }
     by_name[name] = text
   }

@@ -1,0 +1,62 @@
+// Follows the loop in `assemble`. These can't be invariants there, since they're about one Output.
+
+part of proved
+
+proof fn assembles_as_written(tokens: [Token], elements: Map<Text, Int>, values: Map<Text, Text>) {
+  require validity.is_paired(tokens)
+  claim if assemble<Int, Marks, Failure>(
+    tokens, elements, values, text_marks, element_marks,
+  ) returns pieces {
+    joined(pieces) == tokens.flat_map(token => marks_for(token, elements, values))
+  }
+
+  if assemble<Int, Marks, Failure>(tokens, elements, values, text_marks, element_marks) returns _ {
+    stack_has_everything(tokens, elements, values, tokens.size)
+    stack_has_a_level_per_wrapper(tokens, elements, values, tokens.size)
+  }
+}
+
+proof fn stack_has_everything(
+  tokens: [Token],
+  elements: Map<Text, Int>,
+  values: Map<Text, Text>,
+  done: Int,
+) {
+  require 0 <= done <= tokens.size
+  require assemble<Int, Marks, Failure>.given(tokens, elements, values, text_marks, element_marks)
+    .reaches(done)
+  claim assemble<Int, Marks, Failure>.given(tokens, elements, values, text_marks, element_marks)
+        .after(done).outer
+        .flat_map(level => joined(level) + [Mark.start])
+      + joined(
+        assemble<Int, Marks, Failure>.given(tokens, elements, values, text_marks, element_marks)
+          .after(done).siblings
+      )
+      + as_text(
+        assemble<Int, Marks, Failure>.given(tokens, elements, values, text_marks, element_marks)
+          .after(done).words.bytes
+      )
+    == tokens[..done].flat_map(token => marks_for(token, elements, values))
+
+  if done > 0 { stack_has_everything(tokens, elements, values, done - 1) }
+}
+
+proof fn stack_has_a_level_per_wrapper(
+  tokens: [Token],
+  elements: Map<Text, Int>,
+  values: Map<Text, Text>,
+  done: Int,
+) {
+  require 0 <= done <= tokens.size
+  require assemble<Int, Marks, Failure>.given(tokens, elements, values, text_marks, element_marks)
+    .reaches(done)
+  claim if validity.open_after(tokens[..done]) is some(open) {
+    assemble<Int, Marks, Failure>.given(tokens, elements, values, text_marks, element_marks)
+        .after(done).outer.size
+      == open.size
+  }
+
+  if done > 0 {
+    stack_has_a_level_per_wrapper(tokens, elements, values, done - 1)
+  }
+}
