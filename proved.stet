@@ -29,6 +29,9 @@ pub fn choose_from_catalog(
   catalog: Map<Text, Text>,
   edit reports: List<Rejection>,
 ) -> Sentence<Int> {
+  claim terminates
+  claim never panics
+
   // A reader gets the first of their languages that's usable, and nothing only if none is.
   spec first = languages.find_where(language => is_usable(declaration, catalog, language))
 
@@ -64,6 +67,9 @@ spec fn element_for(token: Token, declaration: Declaration<Int>) -> Int? {
 }
 
 pub fn elements_built(sentence: Sentence<Int>, values: [(Str, Str)]) -> List<Int> {
+  claim terminates
+  claim never panics
+
   // Only the names of the values can make it fail, and never their text or the language.
   claim succeeds == gives_each_once(values, sentence.declaration.rules.value)
 

@@ -172,6 +172,7 @@ pub Rejection is Shown {
 // label for the result.
 pub fn Declaration.check(self, language: Str, source: Str) -> Sentence<Element> fails Rejection {
   claim terminates
+  claim never panics
   claim if succeeds {
     result.language == language and identical(result.declaration, self)
   }

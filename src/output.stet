@@ -1,6 +1,7 @@
 // Builds the caller's output from tokens that have passed their checks.
 
 import ./syntax { Token }
+import ./validity
 
 // This keeps its own stack, so that a translation can't overflow the program's by nesting deeply.
 pub fn assemble<Element: Owned, Output: Owned, E>(
@@ -13,7 +14,10 @@ pub fn assemble<Element: Owned, Output: Owned, E>(
   // `siblings` is the output so far inside the innermost open wrapper, and `outer` has the same for
   // each level around it. `words` is the text since the last element began or ended.
   var siblings = List<Output>(), outer = List<List<Output>>(), words = ""
-  for token in tokens {
+  for at, token in tokens {
+    invariant if validity.open_after(tokens[..at]) is some(open) { outer.size == open.size }
+
+    proof validity.mismatch_is_final(tokens, at + 1)
     match token {
       :text(more) => words.add(more)
       :tag(tag) if tag.form is :value => words.add(look_up(values, tag.name))
