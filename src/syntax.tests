@@ -44,3 +44,84 @@ test "a mistyped value is refused where it starts" {
   value = each(`{`, `}`, `{}`, `{name`, `{first name}`, `{{name}}`, `{n, plural}`)
   expect tokenize("é {value}") fails Fault { problem: :malformed_value, offset: some(3) }
 }
+
+// A plain model of the syntax in NOTES.md. It cuts out what's between two signs and then judges it,
+// where the real reader scans forward. Each character of text is a token of its own.
+fn model_tokens(source: Str) -> List<Token> fails Fault {
+  var tokens = List<Token>(), at = 0
+  while source[at..].char_list() is [first, ..] {
+    offset = Size(at)
+    at += first.utf8_size()
+    rest = source[at..]
+    next = rest.char_list().first() else ' '
+    if first is '<' | '{' {
+      (inside, after) = if first == '<' { rest.cut('>') } else { rest.cut('}') }
+      (form, name) = if first == '<' {
+        model_form(inside)
+      } else {
+        (Form.value, unicode.trim(inside))
+      }
+
+      if after is not none and is_model_name(name) {
+        tokens.push(:tag(Tag { form, name, offset }))
+        at += inside.size + 1
+        continue
+      }
+    }
+
+    if first is '{' | '}' { fail Fault { problem: :malformed_value, offset } }
+    if first == '<' and next is 'é' | '/' { fail Fault { problem: :malformed_tag, offset } }
+    is_escape = first == '\\' and next is '<' | '>' | '{' | '}' | '\\'
+    tokens.push(:text("{if is_escape { next } else { first }}"))
+    if is_escape { at += 1 }
+  }
+
+  tokens
+}
+
+fn model_form(inside: Str) -> (Form, Str) {
+  trimmed = unicode.trim(inside)
+  if trimmed.strip_prefix("/") is some(name) { return (:close, unicode.trim(name)) }
+  if trimmed.strip_suffix("/") is some(name) { return (:object, unicode.trim(name)) }
+  (:open, if inside.starts_with(trimmed) { trimmed } else { inside })
+}
+
+// The model only knows the characters that the tests below use.
+fn is_model_name(name: Str) -> Bool { name != "" and name.chars.all(c => c is 'é' | '3' | '_') }
+
+fn expect_read_as_model(source: Str) {
+  expected = model_tokens(source) catch expected_fault {
+    expect tokenize(source) fails fault and fault == expected_fault
+    return
+  }
+
+  var found = List<Token>()
+  for token in tokenize(source) {
+    match token {
+      :text(text) => for c in text.chars { found.push(:text("{c}")) }
+      :tag(_) => found.push(token)
+    }
+  }
+
+  expect found == expected
+}
+
+fn strings_of(alphabet: Str, size: Size) -> List<Text> {
+  var strings: List<Text> = [""]
+  for _ in 0..size {
+    strings = strings.flat_map(start => alphabet.char_list().map(c => "{start}{c}"))
+  }
+
+  strings
+}
+
+test "every string of up to five characters is read as the model reads it" {
+  for source in strings_of(`<>{}/\ é3-`, each(0..=5)) { expect_read_as_model(source) }
+}
+
+test "every tag with up to five characters inside is read as the model reads it" {
+  for inside in strings_of("/ \u{a0}é3_-", each(0..=5)) {
+    expect_read_as_model("é<{inside}> ")
+    expect_read_as_model("é\{{inside}} ")
+  }
+}

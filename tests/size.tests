@@ -1,0 +1,27 @@
+// The proofs say that every call ends, but not how soon. These would run out of time if the work
+// grew with the square of a translation's size.
+
+import sentences { Declaration, object, value, wrapper }
+import ./helpers { Element }
+
+const repeats = 200_000
+
+// Counts each byte of text and each element in the output.
+fn rendered_size(piece: Str) -> Int {
+  declaration = Declaration<Element>([
+    wrapper("b", :bold, occurs: :any_number),
+    object("i", :icon, occurs: :any_number),
+    value("v", occurs: :any_number),
+  ])
+
+  sentence = declaration.check("en", piece.repeat(repeats) + ".")
+  sentence.render([("v", "a")], text => Int(text.size), (_, sizes) => sizes.sum() + 1).sum()
+}
+
+test "a very long translation is checked and rendered whole" {
+  expect rendered_size(each("<", " ", `\\`, `{v}`, "<i/>", "<b></b>")) == repeats + 1
+}
+
+test "so is one that's full of tags that never finish" {
+  expect rendered_size(each("< a", "< /", "<3 ")) == 3 * repeats + 1
+}
