@@ -21,6 +21,11 @@ test "spaces inside a tag don't matter" {
   expect outline("<br\u{a0}/>") == "[object br]"
 }
 
+test "a tab or a line break inside a tag is a space" {
+  space = each("\t", "\n", "\r\n")
+  expect outline("<b{space}>\{{space}name}") == "[open b][value name]"
+}
+
 test "signs that begin no tag are text" {
   source = each("a < b > c", "I <3 you", "<< oui >>", "<->", "<>", "<", "&lt;", `C:\Users`, `\`)
   expect outline(source) == source

@@ -28,6 +28,12 @@ test "words, a value or an object can fill a required link" {
   expect problem_with("<terms>{content}</terms>", parts) is none
 }
 
+test "one letter, digit or sign is enough to fill a link, even among blanks" {
+  visible = each("Z", "7", ".", "-", `\<`, `\\`, "é", "規", "ש", "٣", "€", "🙂")
+  blank = each(blanks)
+  expect problem_with("<terms>{blank}{visible}{blank}</terms>", parts) is none
+}
+
 test "a blank translation is rejected, even if nothing is required" {
   expect problem_with(each(blanks), [wrapper("b", :bold, occurs: :any_number)]) == :blank
 }
