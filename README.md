@@ -82,22 +82,37 @@ are passed on. `text` is given raw text, so it has to do any escaping that your 
 
 ## What's proved
 
-These are about the tags that were read from a translation. Reading them is only tested.
+The proofs about a translation start from the tags and text that were read from it.
 
-- A `Sentence` has only declared parts, each written as its own kind, and its tags pair up.
-- It has every required part, and nothing in it repeats or nests unless that was allowed.
-- Tags that keep those rules are accepted, unless they're rejected as blank or for an empty wrapper.
-- Whatever the values are, the code that assembles the output builds as many elements as the
-  translation has wrappers and objects, and each is one that it was given.
-- `choose` picks the first language that `check` accepts, and fails only if there is none.
-- Checking a translation always ends.
+- A declaration has just the names that you gave it, each with its own rules and element. It's
+  refused only for an invalid or repeated name, or an undeclared one in `may_hold`.
+- `check` accepts a translation that it can read if, and only if, all of these hold:
+  - It has only declared parts, each written as its own kind, and its tags pair up.
+  - It has every required part, and nothing repeats or nests unless that was allowed.
+  - It has visible text, a value or an object, and so does every use of a required wrapper.
+- If it rejects a translation that it could read, the `problem` is one that the translation really
+  has, and any `position` is that of a tag that has it.
+- `choose` returns the translation in the first language that `check` accepts, and fails only if
+  there is none. It reports every rejection on the way, once and in order, and its failure has them
+  all.
+- `render` builds each wrapper and object once, from the element that was declared for its name,
+  and builds no others, whatever the values are.
+- Its output has the translation's order, nesting and text, with nothing lost or added. Each value
+  is there as text, byte for byte.
+- It fails only if a declared value isn't given, or a name is given twice.
+- `check`, `choose` and `render` always end, and never panic. That includes reading a translation,
+  but not running out of memory.
 
 Generic code is proved with `Int` elements and the functions in proved.stet, which never fail.
 
 ## What's only tested
 
-- How tags and escapes are read, and what counts as blank or empty.
-- That `render` keeps the order, nesting and text, gives each name its own element, and shows values
-  unchanged. It's compared with a plain model on 10,000 random translations.
-- Each rejection's reason and position, and that `choose` reports it.
-- That no translation causes a panic, even one that's damaged or 100,000 levels deep.
+- How tags and escapes are read, and the reason and position for a mistake in them. The reader is
+  compared with a plain model on about 150,000 short strings.
+- Which characters are visible, and which can be in a name.
+- Which problem is reported when there are several, and the words of each message.
+- The defaults for `occurs` and `may_hold`, that `text` is given whole runs of text, and that your
+  functions' failures are passed on.
+- The whole path from a translation to its output, which is compared with a plain model on 10,000
+  random translations.
+- That a translation with 200,000 tags, or 100,000 levels of them, is handled in good time.
