@@ -23,6 +23,10 @@ test "a required link can't be hidden by leaving it blank" {
   expect problem_with("Read <terms>{each(blanks)}</terms> this", parts) == :empty("terms")
 }
 
+test "an accent on the word before a required link doesn't fill it" {
+  expect problem_with("Confidentialite<terms>\u{301}</terms>", parts) == :empty("terms")
+}
+
 test "words, a value or an object can fill a required link" {
   content = each("a", "→", `{name}`, "<icon/>", "<b>a</b>", "<b></b>a", "a<b></b>")
   expect problem_with("<terms>{content}</terms>", parts) is none
