@@ -1,5 +1,6 @@
-import sentences { Part, object, value, wrapper }
-import ./helpers { Element, problem_with }
+import sentences { Declaration, Part, object, value, wrapper }
+import unicode
+import ./helpers { Element, every_char, problem_with }
 
 const parts: List<Part<Element>> = [
   wrapper("terms", :link("/terms"), may_hold: ["b", "icon"]),
@@ -40,4 +41,24 @@ test "one letter, digit or sign is enough to fill a link, even among blanks" {
 
 test "a blank translation is rejected, even if nothing is required" {
   expect problem_with(each(blanks), [wrapper("b", :bold, occurs: :any_number)]) == :blank
+}
+
+// The proofs take the package's word for what's visible, so this judges it another way, by width.
+fn can_be_clicked(c: Char) -> Bool {
+  // The blocks of Korean vowels and finals are listed with no width, but are drawn even alone.
+  has_width = unicode.char_width(c) > 0 or c is '\u{1160}'..='\u{11ff}' | '\u{d7b0}'..='\u{d7ff}'
+  is_drawn_blank = c is '\u{2800}' | '\u{fffc}' | '\u{13441}' | '\u{13442}' | '\u{1d159}'
+  has_width and not (c.is_space() or unicode.is_default_ignorable(c) or is_drawn_blank)
+}
+
+fn fills_link(c: Char, declaration: Declaration<Element>) -> Bool {
+  escape = if c is '<' | '{' | '}' | '\\' { `\` } else { "" }
+  _ = declaration.check("en", "a<terms>{escape}{c}</terms>") catch _ { return false }
+  true
+}
+
+test "a character fills a required link just if it gives a reader something to click" {
+  declaration = Declaration(parts)
+  misjudged = every_char().filter(c => fills_link(c, declaration) != can_be_clicked(c))
+  expect misjudged == []
 }

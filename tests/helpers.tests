@@ -18,3 +18,7 @@ pub fn tree(sentence: Sentence<Element>, values: [(Str, Str)] = []) -> List<Node
     (element, children) => Node.element(element, children),
   )
 }
+
+pub fn every_char() -> List<Char> {
+  List.filled_by(0x110000, code => u32(code)).filter_map(code => Char.of(code))
+}
