@@ -26,7 +26,8 @@
 - A value whose name wasn't declared is ignored, so several sentences can share one list of values.
   A name that's given twice is refused.
 - A blank translation is rejected even if every part is optional, since catalogs use one to mean
-  "not translated yet". Spaces, control characters and zero-width characters are all blank.
+  "not translated yet". Spaces, control characters, symbols that draw nothing and zero-width
+  characters, even accents, are all blank.
 - Every use of a required wrapper needs content. An optional one may be empty, and is still built.
 - Only a translation's first problem is reported. They're looked for in this order: syntax, names,
   pairing, content, counts and nesting. A blank translation comes before an empty wrapper, and a

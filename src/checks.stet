@@ -108,14 +108,16 @@ fn is_content(token: Token) -> Bool {
   }
 }
 
-// Unicode counts this as a symbol, though it's drawn as a space.
-const braille_blank = '\u{2800}'
+// Unicode counts these as symbols or letters, though nothing is drawn for them: the braille blank,
+// the stand-in for a lost object, two blank hieroglyphs and the null notehead.
+const drawn_blank: List<Char> = ['\u{2800}', '\u{fffc}', '\u{13441}', '\u{13442}', '\u{1d159}']
 
+// A mark such as an accent doesn't count, since it's drawn on its neighbor and has no width.
 pub fn is_visible(c: Char) -> Bool {
   not (c.is_space()
-    or c == braille_blank
+    or drawn_blank.has(c)
     or unicode.is_default_ignorable(c)
-    or unicode.category(c) is :control)
+    or unicode.category(c) is :control | :format | :nonspacing_mark | :enclosing_mark)
 }
 
 fn check_counts(tokens: [Token], rules: Rules) fails Fault {
