@@ -27,6 +27,14 @@ test "a part that wasn't declared is rejected, in any form" {
   expect problem_with(source, parts) == :undeclared("script")
 }
 
+test "a tag whose name was translated is rejected by that name" {
+  expect problem_with("<शर्तें>a</शर्तें>", parts) == :undeclared("शर्तें")
+}
+
+test "so is a numbered tag whose digit was translated" {
+  expect problem_with("a <३/>", [object("3", :icon, occurs: :at_most_once)]) == :undeclared("३")
+}
+
 test "capitals make a different name" {
   expect problem_with("<Terms>a</Terms>", parts) == :undeclared("Terms")
 }
