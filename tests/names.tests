@@ -1,5 +1,6 @@
 import sentences { Declaration, Part, object, value, wrapper }
-import ./helpers { Element, problem_with }
+import unicode
+import ./helpers { Element, every_char, problem_with }
 
 const parts: List<Part<Element>> = [
   wrapper("terms", :link("/terms")),
@@ -33,6 +34,22 @@ test "a tag whose name was translated is rejected by that name" {
 
 test "so is a numbered tag whose digit was translated" {
   expect problem_with("a <३/>", [object("3", :icon, occurs: :at_most_once)]) == :undeclared("३")
+}
+
+fn is_read_as_name(name: Str) -> Bool {
+  _ = Declaration([object(name, Element.icon)]).check("en", "<{name}/>") catch _ { return false }
+  problem_with("<{name}/>", []) == :undeclared(name)
+}
+
+test "a word or a number in any script can be declared, and is rejected by name if it wasn't" {
+  drawn = every_char().filter(c => not unicode.is_default_ignorable(c))
+  words = drawn.filter_map(c => match unicode.category(c).label {
+    "Lu" | "Ll" | "Lt" | "Lm" | "Lo" | "Nd" => some("{c}")
+    "Mn" | "Mc" => some("a{c}")
+    else => none
+  })
+
+  expect words.filter(word => not is_read_as_name(word)) == []
 }
 
 test "capitals make a different name" {
