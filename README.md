@@ -60,7 +60,7 @@ demo/main.stet is a longer example. Build it with `stet build demo/main.stet`, a
 | `value("name")` | `{name}` | `:at_least_once` |
 
 - An element is a value of any type of yours. To mix several types, use a variant.
-- A name is made of letters, digits and underscores, and capitals matter.
+- A name is made of letters, digits and underscores, in any script, and capitals matter.
 - `occurs` is `:once`, `:at_most_once`, `:at_least_once` or `:any_number`.
 - Text and values can go anywhere. A wrapper or an object can go inside wrappers only if every one
   of them names it in `may_hold`.

@@ -17,10 +17,17 @@ const escapable = ascii_set(`<>{}\`)
 
 pub fn Tag.fault(self, take problem: Problem) -> Fault { Fault { problem, offset: @offset } }
 
-pub fn is_name(name: Str) -> Bool { not name.is_empty() and name.chars.all(is_name_char) }
+pub fn is_name(name: Str) -> Bool {
+  name.chars.first() is some(first) and can_start_name(first) and name.chars.all(is_name_char)
+}
 
-// Letters of any script count, so that a tag whose name was translated is reported by that name.
-fn is_name_char(c: Char) -> Bool { unicode.is_letter(c) or c.is_digit() or c == '_' }
+// Any script counts, so that a tag whose name or number was translated is reported by that name.
+fn can_start_name(c: Char) -> Bool { unicode.is_letter(c) or unicode.is_digit(c) or c == '_' }
+
+// Many scripts write their vowels as marks. One at the start would belong to the sign before it.
+fn is_name_char(c: Char) -> Bool {
+  can_start_name(c) or unicode.category(c) is :nonspacing_mark | :spacing_mark
+}
 
 pub fn tokenize(source: Str) -> List<Token> fails Fault {
   claim terminates
@@ -85,7 +92,7 @@ fn read_name(edit input: Scanner) -> Text? {
   skip_spaces(edit input)
   name: Text = input.eat_chars_while(is_name_char)
   skip_spaces(edit input)
-  if name.is_empty() { none } else { name }
+  if is_name(name) { name } else { none }
 }
 
 fn skip_spaces(edit input: Scanner) { _ = input.eat_chars_while(c => c.is_space()) }

@@ -31,6 +31,11 @@ test "signs that begin no tag are text" {
   expect outline(source) == source
 }
 
+test "a mark on a sign doesn't start a name" {
+  crossed_out = "a <\u{338}b> c"
+  expect outline(crossed_out) == crossed_out
+}
+
 test "a backslash makes a sign text" {
   expect outline(`\<b\> \{name\} \\<b>`) == `<b> {name} \[open b]`
 }
