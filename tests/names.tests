@@ -1,6 +1,6 @@
 import sentences { Declaration, Part, object, value, wrapper }
 import unicode
-import ./helpers { Element, every_char, problem_with }
+import ./helpers { Element, every_char, problem_with, tree }
 
 const parts: List<Part<Element>> = [
   wrapper("terms", :link("/terms")),
@@ -50,6 +50,11 @@ test "a word or a number in any script can be declared, and is rejected by name 
   })
 
   expect words.filter(word => not is_read_as_name(word)) == []
+}
+
+test "a direction mark inside a tag doesn't turn it into text" {
+  declaration = Declaration([object("icon", Element.icon, occurs: :at_most_once)])
+  expect tree(declaration.check("he", "a<\u{200e}icon/>")) == [:text("a"), :element(:icon, [])]
 }
 
 test "capitals make a different name" {
