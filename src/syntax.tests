@@ -135,3 +135,20 @@ test "every tag with up to five characters inside is read as the model reads it"
     expect_read_as_model("é\{{inside}} ")
   }
 }
+
+// How a string is read, leaving out what nobody can see.
+fn visible_reading(source: Str) -> Text {
+  reading = outline(source) catch fault { return "refused: {fault.problem}" }
+  unicode.split_where(reading, unicode.is_default_ignorable).join("")
+}
+
+test "strings that look the same are read the same, wherever an invisible character is" {
+  invisible = each("\u{200e}", "\u{200b}", "\u{ad}", "\u{fe0f}", "\u{3164}", "\u{2066}\u{2069}")
+  for inside in strings_of("/ é3-", each(0..=3)) {
+    for source in ["<{inside}>", "\{{inside}}"] {
+      for (at, _) in unicode.char_indices(source) {
+        expect visible_reading("{source[..at]}{invisible}{source[at..]}") == visible_reading(source)
+      }
+    }
+  }
+}
