@@ -21,6 +21,8 @@
 - Spaces inside a tag or braces don't matter, except that an opening tag's name has to touch its
   `<`. So `a < b > c` and `<< oui >>` are text.
 - A `<` that begins no tag is text, unless a letter or a slash comes straight after it.
+- Invisible characters, such as direction marks and soft hyphens, are ignored in deciding what's a
+  tag or a value and what its name is. In text they're kept. A declared name can't have any.
 - A brace that's no part of a `{name}` is an error, unless it's escaped.
 - A backslash that isn't before one of `< > { } \` is text.
 - A value whose name wasn't declared is ignored, so several sentences can share one list of values.

@@ -1,7 +1,7 @@
 // Splits a translation into text and tags. It knows nothing of what the programmer declared.
 
 import scan { Scanner }
-import unicode
+import unicode { is_default_ignorable }
 import ./problem { Fault, Problem }
 
 // These are written <name>, </name>, <name/> and {name}.
@@ -26,7 +26,8 @@ fn can_start_name(c: Char) -> Bool { unicode.is_letter(c) or unicode.is_digit(c)
 
 // Many scripts write their vowels as marks. One at the start would belong to the sign before it.
 fn is_name_char(c: Char) -> Bool {
-  can_start_name(c) or unicode.category(c) is :nonspacing_mark | :spacing_mark
+  is_mark = unicode.category(c) is :nonspacing_mark | :spacing_mark
+  (can_start_name(c) or is_mark) and not is_default_ignorable(c)
 }
 
 pub fn tokenize(source: Str) -> List<Token> fails Fault {
@@ -61,15 +62,14 @@ fn read_token(edit input: Scanner) -> Token fails Fault {
 // is taken for a mistyped tag, which a reader shouldn't see.
 fn read_after_angle(edit input: Scanner, offset: Size) -> Token fails Fault {
   var ahead = input
+  _ = ahead.eat_chars_while(is_default_ignorable)
+  looks_like_tag = ahead.peek() is some(next) and (next == '/' or unicode.is_letter(next))
   if read_tag(edit ahead, offset) is some(tag) {
     input = ahead
     return :tag(tag)
   }
 
-  if input.peek() is some(next) and (next == '/' or unicode.is_letter(next)) {
-    fail Fault { problem: :malformed_tag, offset }
-  }
-
+  if looks_like_tag { fail Fault { problem: :malformed_tag, offset } }
   :text("<")
 }
 
@@ -87,15 +87,19 @@ fn read_tag(edit input: Scanner, offset: Size) -> Tag? {
   if input.eat(">") { Tag { form, name, offset } } else { none }
 }
 
-// Translation tools often add spaces around a name, which don't change its meaning.
+// Translation tools often add spaces around a name, which don't change its meaning. Nor do
+// characters that a translator can't see, such as direction marks and soft hyphens.
 fn read_name(edit input: Scanner) -> Text? {
   skip_spaces(edit input)
-  name: Text = input.eat_chars_while(is_name_char)
+  written = input.eat_chars_while(c => is_name_char(c) or is_default_ignorable(c))
+  name = unicode.split_where(written, is_default_ignorable).join("")
   skip_spaces(edit input)
   if is_name(name) { name } else { none }
 }
 
-fn skip_spaces(edit input: Scanner) { _ = input.eat_chars_while(c => c.is_space()) }
+fn skip_spaces(edit input: Scanner) {
+  _ = input.eat_chars_while(c => c.is_space() or is_default_ignorable(c))
+}
 
 // A backslash that escapes nothing stands for itself, as in C:\Users.
 fn read_after_backslash(edit input: Scanner) -> Text {

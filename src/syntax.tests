@@ -36,6 +36,10 @@ test "a mark on a sign doesn't start a name" {
   expect outline(crossed_out) == crossed_out
 }
 
+test "an invisible character outside a tag is kept" {
+  expect outline("\u{200f}<b>\u{200e}1 <\u{200e} 2") == "\u{200f}[open b]\u{200e}1 <\u{200e} 2"
+}
+
 test "a backslash makes a sign text" {
   expect outline(`\<b\> \{name\} \\<b>`) == `<b> {name} \[open b]`
 }

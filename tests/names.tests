@@ -10,7 +10,7 @@ const parts: List<Part<Element>> = [
 ]
 
 test "a name that no translation could write is refused" {
-  name = each("", "two words", "my-link", "<b>")
+  name = each("", "two words", "my-link", "<b>", "\u{3164}", "a\u{fe0f}")
   expect Declaration([object(name, Element.icon)]) fails refusal and refusal == :invalid_name(name)
 }
 
