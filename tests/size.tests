@@ -25,3 +25,9 @@ test "a very long translation is checked and rendered whole" {
 test "so is one that's full of tags that never finish" {
   expect rendered_size(each("< a", "< /", "<3 ")) == 3 * repeats + 1
 }
+
+test "so is one in which every link is a different one" {
+  declaration = Declaration(List.filled_by(repeats, number => wrapper("{number}", Element.bold)))
+  source = List.filled_by(repeats, number => "<{number}>a</{number}>").join("")
+  expect declaration.check("en", source).render([], _ => 0, (_, _) => 1).sum() == repeats
+}
