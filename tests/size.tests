@@ -1,7 +1,7 @@
 // The proofs say that every call ends, but not how soon. These would run out of time if the work
 // grew with the square of a translation's size.
 
-import sentences { Declaration, object, value, wrapper }
+import sentences { Declaration, Part, object, value, wrapper }
 import ./helpers { Element }
 
 const repeats = 200_000
@@ -30,4 +30,30 @@ test "so is one in which every link is a different one" {
   declaration = Declaration(List.filled_by(repeats, number => wrapper("{number}", Element.bold)))
   source = List.filled_by(repeats, number => "<{number}>a</{number}>").join("")
   expect declaration.check("en", source).render([], _ => 0, (_, _) => 1).sum() == repeats
+}
+
+table Shape | source: Str {
+  wrappers  | "<#>a</#>"
+  objects   | "<#/>"
+  values    | `{#}`
+}
+
+test "so is one with very many different parts, in any mix of kinds, inside a wrapper" {
+  shapes = [each(Shape.all), each(Shape.all)]
+  names = List.filled_by(repeats, number => "{number}")
+  var parts: List<Part<Element>> = [wrapper("b", :bold, may_hold: names)], source = ""
+  for number, name in names {
+    shape = shapes[number % 2]
+    source.add(shape.source.replace("#", name))
+    parts.push(match shape {
+      :wrappers => wrapper(name, :bold)
+      :objects => object(name, :icon)
+      :values => value(name)
+    })
+  }
+
+  sentence = Declaration(parts).check("en", "<b>{source}</b>")
+  values = names.map(name => (name[..], "a"[..]))
+  expect sentence.render(values, text => Int(text.size), (_, sizes) => max(sizes.sum(), 1))
+    == [names.size]
 }
