@@ -33,7 +33,7 @@
 - Every use of a required wrapper needs content. An optional one may be empty, and is still built.
 - Only a translation's first problem is reported. They're looked for in this order: syntax, names,
   pairing, content, counts and nesting. A blank translation comes before an empty wrapper, and a
-  repeated part before a missing one.
+  repeated part before a missing one. If several wrappers refuse a part, the outermost is named.
 - A rejection's position is where the tag or sign at fault starts. That's the second use of a
   repeated part, the inner part in bad nesting, and the closing tag of an empty or mismatched
   wrapper. A blank translation, a missing part and a wrapper still open at the end have none.

@@ -177,7 +177,12 @@ fn check_nesting(tokens: [Token], rules: Rules) fails Fault {
     }
 
     if tag.form is :open { depths.get_or_insert(tag.name, 0) += 1 }
-    if tag.form is :close { depths.get_or_insert(tag.name, 0) -= 1 }
+    if tag.form is :close {
+      depths.get_or_insert(tag.name, 0) -= 1
+
+      // Otherwise every later tag would have to step over this one.
+      if depths[tag.name] == 0 { depths.swap_remove(tag.name) }
+    }
   }
 }
 

@@ -31,6 +31,11 @@ test "emphasis can't carry one link inside another" {
     == :not_allowed_inside("help", "terms")
 }
 
+test "if several wrappers refuse a part, the outermost is named, whatever came before" {
+  expect problem_with(each("", "<help>a</help>") + "<b><help><icon/></help></b>", parts)
+    == :not_allowed_inside("icon", "b")
+}
+
 test "a misspelled name in may_hold is refused" {
   expect Declaration([wrapper("b", Element.bold, may_hold: ["trems"])]) fails :holds_undeclared(
     "trems"
