@@ -38,6 +38,10 @@ test "bad pairing is reported at the closing tag that shows it, if there is one"
   expect reason_for("<terms><b>é") == "fr: expected </b>"
 }
 
+test "a closing tag too many isn't blamed on an opening tag that's there" {
+  expect reason_for("<b>é</b></b>") == "fr, line 1, column 9: </b> has no open <b> to close"
+}
+
 test "an empty link is reported at its closing tag, and a blank translation as a whole" {
   expect reason_for("é <terms> </terms>")
     == "fr, line 1, column 11: <terms> is required, but has nothing visible inside it"
