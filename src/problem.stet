@@ -28,7 +28,7 @@ pub Problem is Shown {
       :undeclared(name) => "this sentence has no part named '{name}'"
       :wrong_form(name, kind) => "'{name}' has to be written as {written(name, kind)}"
       :never_closed(name) => "expected </{name}>"
-      :never_opened(name) => "</{name}> has no <{name}> before it"
+      :never_opened(name) => "</{name}> has no open <{name}> to close"
       :blank => "the translation is blank"
       :empty(name) => "<{name}> is required, but has nothing visible inside it"
       :missing(name, kind) => "{written(name, kind)} is required, but is missing"

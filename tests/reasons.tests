@@ -32,8 +32,8 @@ test "a wrong name or form is reported at its tag" {
 }
 
 test "bad pairing is reported at the closing tag that shows it, if there is one" {
-  expect reason_for("é </b>") == "fr, line 1, column 3: </b> has no <b> before it"
-  expect reason_for("<terms>é</b>") == "fr, line 1, column 9: </b> has no <b> before it"
+  expect reason_for("é </b>") == "fr, line 1, column 3: </b> has no open <b> to close"
+  expect reason_for("<terms>é</b>") == "fr, line 1, column 9: </b> has no open <b> to close"
   expect reason_for("<terms><b>é</terms>") == "fr, line 1, column 12: expected </b>"
   expect reason_for("<terms><b>é") == "fr: expected </b>"
 }
