@@ -85,7 +85,8 @@ are passed on. `text` is given raw text, so it has to do any escaping that your 
 The proofs about a translation start from the tags and text that were read from it.
 
 - A declaration has just the names that you gave it, each with its own rules and element. It's
-  refused only for an invalid or repeated name, or an undeclared one in `may_hold`.
+  refused only for an invalid or repeated name, or an undeclared one in `may_hold`, and the error
+  has a name that's at fault in that way.
 - `check` accepts a translation that it can read if, and only if, all of these hold:
   - It has only declared parts, each written as its own kind, and its tags pair up.
   - It has every required part, and nothing repeats or nests unless that was allowed.
@@ -99,7 +100,7 @@ The proofs about a translation start from the tags and text that were read from 
   and builds no others, whatever the values are.
 - Its output has the translation's order, nesting and text, with nothing lost or added. Each value
   is there as text, byte for byte.
-- It fails only if a declared value isn't given, or a name is given twice.
+- It fails only if a declared value isn't given, or a name is given twice, and the error says which.
 - `check`, `choose` and `render` always end, and never panic. That includes reading a translation,
   but not running out of memory.
 

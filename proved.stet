@@ -4,7 +4,8 @@
 part proofs/rendering
 
 import ./sentences {
-  Declaration, NoUsableTranslation, Rejection, Sentence, gives_each_once, values_by_name,
+  Declaration, NoUsableTranslation, Rejection, Sentence, gives_each_once, is_true_of_values,
+  values_by_name,
 }
 import ./src/output { assemble }
 import ./src/syntax { Token }
@@ -72,6 +73,9 @@ pub fn elements_built(sentence: Sentence<Int>, values: [(Str, Str)]) -> List<Int
 
   // Only the names of the values can make it fail, and never their text or the language.
   claim succeeds == gives_each_once(values, sentence.declaration.rules.value)
+  claim if fails error {
+    is_true_of_values(error, values, sentence.declaration.rules.value)
+  }
 
   // Whatever the values are, each wrapper and object is built once, from the element that was
   // declared for its name, and nothing else is built.

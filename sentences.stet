@@ -94,6 +94,17 @@ spec fn has_part<Element: Owned>(parts: [Part<Element>], name: Str) -> Bool {
   any part in parts { part.name == name }
 }
 
+spec fn is_true_of_parts<Element: Owned>(error: DeclarationError, parts: [Part<Element>]) -> Bool {
+  match error {
+    :invalid_name(name) => has_part(parts, name) and not is_name(name)
+    :declared_twice(name) => any at, part in parts {
+      part.name == name and has_part(parts[..at], name)
+    }
+    :holds_undeclared(name) => not has_part(parts, name)
+      and any part in parts { part.rule.may_hold.has(name) }
+  }
+}
+
 spec fn has_own_elements<Element: Owned>(rules: Rules, elements: Map<Text, Element>) -> Bool {
   every name: Text {
     elements.has(name) == (rules.get(name) is some(rule) and rule.kind is not :value)
@@ -103,6 +114,7 @@ spec fn has_own_elements<Element: Owned>(rules: Rules, elements: Map<Text, Eleme
 pub fn Declaration.new(take parts: List<Part<Element>>) -> Declaration<Element>
     fails DeclarationError {
   claim succeeds == is_well_formed(old parts)
+  claim if fails error { is_true_of_parts(error, old parts) }
 
   // Each name has the rule and the element of its own part, and there are no other names.
   claim if succeeds {
@@ -278,6 +290,13 @@ internal spec fn gives_each_once(values: [(Str, Str)], rules: Rules) -> Bool {
   }
 }
 
+internal spec fn is_true_of_values(error: ValueError, values: [(Str, Str)], rules: Rules) -> Bool {
+  match error {
+    :not_given(name) => rules.get(name)?.kind is some(:value) and not gives(values, name)
+    :given_twice(name) => any at, pair in values { pair.0 == name and gives(values[..at], name) }
+  }
+}
+
 spec fn has_no_repeats(values: [(Str, Str)]) -> Bool {
   every at, pair in values {
     every earlier in 0..at { values[earlier].0 != pair.0 }
@@ -290,6 +309,7 @@ spec fn gives(values: [(Str, Str)], name: Str) -> Bool {
 
 internal fn values_by_name(values: [(Str, Str)], rules: Rules) -> Map<Text, Text> fails ValueError {
   claim succeeds == gives_each_once(values, rules)
+  claim if fails error { is_true_of_values(error, values, rules) }
   claim if succeeds {
     every pair in values { result.get(pair.0) == pair.1 }
   }

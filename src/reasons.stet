@@ -37,6 +37,7 @@ pub spec fn is_true_of_tag(problem: Problem, before: [Token], token: Token, rule
       and tag.name != name
       and validity.open_after(before) is some(open)
       and open.last() == name
+      and open.has(tag.name)
     :never_opened(name) => validity.is_tag(token, :close, name)
       and validity.open_after(before) is some(open)
       and not open.has(name)
