@@ -82,7 +82,9 @@ are passed on. `text` is given raw text, so it has to do any escaping that your 
 
 ## What's proved
 
-The proofs about a translation start from the tags and text that were read from it.
+The proofs about a translation start from the tags and text that were read from it. Of reading,
+it's only proved that one step returns text as it was written, apart from an escape's backslash, and
+records where a tag starts.
 
 - A declaration has just the names that you gave it, each with its own rules and element. It's
   refused only for an invalid or repeated name, or an undeclared one in `may_hold`, and the error

@@ -40,6 +40,14 @@ pub fn tokenize(source: Str) -> List<Token> fails Fault {
 
 fn read_token(edit input: Scanner) -> Token fails Fault {
   claim if succeeds and old input.remaining() > 0 { input.remaining() < old input.remaining() }
+  claim if succeeds and result is :tag(tag) { tag.offset == old input.offset() }
+
+  // Text is just what was written, apart from the backslash of an escape.
+  claim if succeeds and result is :text(text) {
+    (old input.rest).bytes == text.bytes + input.rest.bytes
+      or (text is "<" | ">" | `{` | `}` | `\`
+        and (old input.rest).bytes == ['\\'] + text.bytes + input.rest.bytes)
+  }
 
   offset = input.offset()
   if input.eat("<") { return read_after_angle(edit input, offset) }

@@ -1,6 +1,6 @@
 import markup
 import sentences { Declaration, Sentence, object, value, wrapper }
-import ./helpers { Element, Node, tree }
+import ./helpers { Element, Node, every_char, tree }
 
 fn invitation(source: Str) -> Sentence<Element> {
   declaration =
@@ -16,6 +16,13 @@ test "the parts come out in the translator's order" {
     == [:text("Annさん、"), link, :text("へ"), icon]
   expect tree(invitation(`<icon/><terms>規約</terms>{name}`), [("name", "Ann")])
     == [icon, link, :text("Ann")]
+}
+
+test "every character but the signs comes out as it was written, even after a backslash" {
+  before = each("e", `\`)
+  plain = every_char().filter(c => c is not '<' | '>' | '{' | '}' | '\\')
+  source = plain.map(c => "{before}{c}").join("")
+  expect tree(Declaration<Element>([]).check("en", source)) == [:text(source)]
 }
 
 fn expect_shown_as_text(name: Str) {
