@@ -112,7 +112,8 @@ Generic code is proved with `Int` elements and the functions in proved.stet, whi
 
 - How tags and escapes are read, and the reason and position for a mistake in them. The reader is
   compared with a plain model on about 150,000 short strings.
-- Which characters are visible, and which can be in a name.
+- Which characters are visible, which can be in a name, and that invisible ones in a tag are
+  ignored. Every character is tried in a link, and every letter, digit and sign in a name.
 - Which problem is reported when there are several, and the words of each message.
 - The defaults for `occurs` and `may_hold`, that `text` is given whole runs of text, and that your
   functions' failures are passed on.

@@ -52,6 +52,11 @@ test "a word or a number in any script can be declared, and is rejected by name 
   expect words.filter(word => not is_read_as_name(word)) == []
 }
 
+test "the underscore is the only sign that can be in a name" {
+  signs = every_char().filter(unicode.is_punctuation_or_symbol)
+  expect signs.filter(sign => is_read_as_name("a{sign}b")) == ['_']
+}
+
 test "a direction mark inside a tag doesn't turn it into text" {
   declaration = Declaration([object("icon", Element.icon, occurs: :at_most_once)])
   expect tree(declaration.check("he", "a<\u{200e}icon/>")) == [:text("a"), :element(:icon, [])]
