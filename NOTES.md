@@ -4,8 +4,19 @@
 - Does `<terms></terms>` omit the link? We say that it does, since nobody could click it. But a
   value or an object always counts as content, so `<profile>{name}</profile>` is accepted, and is
   rendered even if the name turns out to be blank. Otherwise a user's name could stop a page.
+  The price is a required link with nothing to click, and no report. That goes for a link around
+  only a line break too. The alternative is a rule by which a wrapper needs words of its own.
 - Is a language with no translation a rejection? We say that it isn't, and skip it with no report,
-  since that's routine for a regional language such as fr-CA.
+  since that's routine for a regional language such as fr-CA. So a misspelled language falls back
+  unnoticed. The alternative is to report it.
+- Should more near misses of a tag be rejected? `<0/`, `<0 alt="x"/>`, `<_icon/`, `< icon>` and a
+  tag in fullwidth brackets are text, so if the part is optional, a reader sees them and nobody is
+  told. Rejecting them would make translators escape prose such as `<3`, `<0.5` and `<_<`.
+- Should a wrapper that's still open at the end have a position? `<b>a</b> <b>c` gets just
+  "expected </b>". The alternative is to point at its opening tag.
+- Should a value be kept from changing the direction of the text around it? We insert it byte for
+  byte, so a name that ends in U+202E can reverse the rest of the sentence. The alternative is to
+  put Unicode's isolates around each value, which would then be in every output.
 
 ## Rules that must always hold
 1. A translation never brings in an element that I didn't declare.

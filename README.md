@@ -64,7 +64,8 @@ demo/main.stet is a longer example. Build it with `stet build demo/main.stet`, a
 - `occurs` is `:once`, `:at_most_once`, `:at_least_once` or `:any_number`.
 - Text and values can go anywhere. A wrapper or an object can go inside wrappers only if every one
   of them names it in `may_hold`.
-- A required wrapper has to hold visible text, a value or an object.
+- A required wrapper has to hold visible text, a value or an object. A value counts even if you
+  then give a blank one, which leaves nothing to click.
 - Tags have no attributes. For the signs themselves, translators write `\<`, `\{`, `\}` and `\\`.
 
 ## Calls
@@ -119,4 +120,6 @@ Generic code is proved with `Int` elements and the functions in proved.stet, whi
   functions' failures are passed on.
 - The whole path from a translation to its output, which is compared with a plain model on 10,000
   random translations.
-- That a translation with 200,000 tags, or 100,000 levels of them, is handled in good time.
+- That a translation with 200,000 tags, or 100,000 levels of them, is handled in good time. That
+  leaves out your own functions. Those above copy the HTML at each level, so they're slow on deep
+  nesting, which needs a wrapper that may hold itself.
