@@ -213,7 +213,7 @@ spec fn is_true_of(rejection: Rejection, source: Str, tokens: [Token], rules: Ru
   any at in 0..tokens.size {
     tokens[at] is :tag(tag)
       and scan.position(source, tag.offset) == position
-      and reasons.is_true_of_tag(rejection.problem, tokens[..at], tokens[at], rules)
+      and reasons.is_true_of_tag(rejection.problem, tokens, at, rules)
   }
 }
 

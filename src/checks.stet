@@ -3,7 +3,7 @@
 import unicode
 import ./problem { Fault, Kind }
 import ./reasons
-import ./syntax { Form, Token }
+import ./syntax { Form, Tag, Token }
 import ./validity
 
 // How many times a translation may use a part.
@@ -53,22 +53,22 @@ fn check_pairs(tokens: [Token]) fails Fault {
     every rules: Rules { reasons.is_true(fault, tokens, rules) }
   }
 
-  var open = List<Text>()
+  var open = List<Tag>()
   for at, token in tokens {
-    invariant validity.open_after(tokens[..at]) == open
+    invariant validity.open_after(tokens[..at]) == open.map(opening => opening.name)
 
     :tag(tag) = token else continue
-    if tag.form is :open { open.push(tag.name) }
+    if tag.form is :open { open.push(tag) }
     if tag.form is :close {
       proof validity.mismatch_is_final(tokens, at + 1)
       innermost = open.pop() else fail tag.fault(:never_opened(tag.name))
-      if innermost == tag.name { continue }
-      if open.has(tag.name) { fail tag.fault(:never_closed(innermost)) }
+      if innermost.name == tag.name { continue }
+      if open.any(outer => outer.name == tag.name) { fail tag.fault(:never_closed(innermost.name)) }
       fail tag.fault(:never_opened(tag.name))
     }
   }
 
-  if open.pop() is some(name) { fail Fault { problem: :never_closed(name) } }
+  if open.pop() is some(innermost) { fail innermost.fault(:open_at_end(innermost.name)) }
 }
 
 // A link with nothing to click is no better than a missing one.

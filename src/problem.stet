@@ -9,7 +9,8 @@ pub type Problem =
   | malformed_value
   | undeclared(Text)
   | wrong_form(Text, Kind)
-  | never_closed(Text)
+  | never_closed(Text)  // It's still open when a wrapper around it closes.
+  | open_at_end(Text)
   | never_opened(Text)
   | blank
   | empty(Text)
@@ -28,6 +29,7 @@ pub Problem is Shown {
       :undeclared(name) => "this sentence has no part named '{name}'"
       :wrong_form(name, kind) => "'{name}' has to be written as {written(name, kind)}"
       :never_closed(name) => "expected </{name}>"
+      :open_at_end(name) => "<{name}> is never closed"
       :never_opened(name) => "</{name}> has no open <{name}> to close"
       :blank => "the translation is blank"
       :empty(name) => "<{name}> is required, but has nothing visible inside it"

@@ -11,13 +11,12 @@ pub spec fn is_true(fault: Fault, tokens: [Token], rules: Rules) -> Bool {
   any at in 0..tokens.size {
     tokens[at] is :tag(tag)
       and tag.offset == offset
-      and is_true_of_tag(fault.problem, tokens[..at], tokens[at], rules)
+      and is_true_of_tag(fault.problem, tokens, at, rules)
   }
 }
 
 pub spec fn is_true_of_whole(problem: Problem, tokens: [Token], rules: Rules) -> Bool {
   match problem {
-    :never_closed(name) => validity.open_after(tokens) is some(open) and open.last() == name
     :blank => validity.is_blank(tokens)
     :missing(name, kind) => validity.is_required(rules, name)
       and rules[name].kind == kind
@@ -26,8 +25,10 @@ pub spec fn is_true_of_whole(problem: Problem, tokens: [Token], rules: Rules) ->
   }
 }
 
-pub spec fn is_true_of_tag(problem: Problem, before: [Token], token: Token, rules: Rules) -> Bool {
+pub spec fn is_true_of_tag(problem: Problem, tokens: [Token], at: Int, rules: Rules) -> Bool {
+  token = tokens.get(at) else return false
   :tag(tag) = token else return false
+  before = tokens[..at]
   match problem {
     :undeclared(name) => tag.name == name and not rules.has(name)
     :wrong_form(name, kind) => tag.name == name
@@ -38,6 +39,9 @@ pub spec fn is_true_of_tag(problem: Problem, before: [Token], token: Token, rule
       and validity.open_after(before) is some(open)
       and open.last() == name
       and open.has(tag.name)
+    :open_at_end(name) => validity.is_tag(token, :open, name)
+      and validity.open_after(tokens) is not none
+      and validity.open_starts(tokens).last() == at
     :never_opened(name) => validity.is_tag(token, :close, name)
       and validity.open_after(before) is some(open)
       and not open.has(name)

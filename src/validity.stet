@@ -69,6 +69,20 @@ pub spec fn open_after(tokens: [Token]) -> [Text]? {
   }
 }
 
+// The index of each opening tag that's still open after the tokens, with the innermost last.
+pub spec fn open_starts(tokens: [Token]) -> [Int] {
+  claim every start in result { 0 <= start < tokens.size }
+
+  last = tokens.last() else return []
+  starts = open_starts(tokens[..tokens.size - 1])
+  :tag(tag) = last else return starts
+  match tag.form {
+    :open => starts + [tokens.size - 1]
+    :close => starts[..max(starts.size - 1, 0)]
+    :object | :value => starts
+  }
+}
+
 pub spec fn is_paired(tokens: [Token]) -> Bool {
   open_after(tokens) is some(open) and open.size == 0
 }

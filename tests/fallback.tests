@@ -105,7 +105,8 @@ table Entry          | source: Str?               | is_usable: Bool {
   malformed_value    | `{`                        | false
   undeclared         | "<ad/>"                    | false
   wrong_form         | "<terms/>"                 | false
-  never_closed       | "<terms>a"                 | false
+  never_closed       | "<terms><b>a</terms>"      | false
+  open_at_end        | "<terms>a"                 | false
   never_opened       | "a</terms>"                | false
   blank              | ""                         | false
   empty              | "a<terms></terms>"         | false
@@ -117,6 +118,7 @@ table Entry          | source: Str?               | is_usable: Bool {
 fn expect_every_rejection_reported(entries: [Entry]) {
   prompt = Declaration<Element>([
     wrapper("terms", :link("/terms")),
+    wrapper("b", :bold, occurs: :any_number),
     object("i", :icon, occurs: :at_most_once),
   ])
 

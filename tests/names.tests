@@ -77,7 +77,7 @@ test "a part has to be written as what it was declared to be" {
 }
 
 test "tags have to pair up without overlapping" {
-  expect problem_with("<terms>a", parts) == :never_closed("terms")
+  expect problem_with("<terms>a", parts) == :open_at_end("terms")
   expect problem_with("a</terms>", parts) == :never_opened("terms")
   expect problem_with("<b>a</terms></b>", parts) == :never_opened("terms")
   expect problem_with("<terms>a<b>b</terms>c</b>", parts) == :never_closed("b")

@@ -35,7 +35,21 @@ test "bad pairing is reported at the closing tag that shows it, if there is one"
   expect reason_for("é </b>") == "fr, line 1, column 3: </b> has no open <b> to close"
   expect reason_for("<terms>é</b>") == "fr, line 1, column 9: </b> has no open <b> to close"
   expect reason_for("<terms><b>é</terms>") == "fr, line 1, column 12: expected </b>"
-  expect reason_for("<terms><b>é") == "fr: expected </b>"
+  expect reason_for("<terms>a <b>c</terms>") == "fr, line 1, column 14: expected </b>"
+}
+
+test "of the wrappers still open at the end, the innermost is reported at its opening tag" {
+  expect reason_for("<terms><b>é") == "fr, line 1, column 8: <b> is never closed"
+  expect reason_for("<terms>a\n<b>c") == "fr, line 2, column 1: <b> is never closed"
+  expect reason_for("Lisez <terms>nos conditions<terms>.")
+    == "fr, line 1, column 28: <terms> is never closed"
+}
+
+test "a use that was closed isn't blamed for one that wasn't" {
+  expect reason_for("<b>a</b> <terms>t</terms> <b>c")
+    == "fr, line 1, column 27: <b> is never closed"
+  expect reason_for("é <terms>a <b>c</b>") == "fr, line 1, column 3: <terms> is never closed"
+  expect reason_for("é <b>a <b>c</b>") == "fr, line 1, column 3: <b> is never closed"
 }
 
 test "a closing tag too many isn't blamed on an opening tag that's there" {
