@@ -26,16 +26,20 @@ spec fn Part.declares(self, name: Str, kind: Kind, occurs: Occurs) -> Bool {
 
 // Declares something that goes around words, such as a link. It's written <name>words</name>.
 // Text and values can always go inside it, but a wrapper or an object only if `may_hold` names it.
+// With `needs_words`, each use has to hold a letter or digit of the translation's own text.
 pub fn wrapper<Element: Owned>(
   name: Str,
   take element: Element,
   occurs: Occurs = :once,
   may_hold: [Text] = [],
+  needs_words: Bool = false,
 ) -> Part<Element> {
   claim result.declares(name, :wrapper, occurs) and identical(result.element, some(old element))
   claim every inner: Text { result.rule.may_hold.has(inner) == may_hold.has(inner) }
+  claim result.rule.needs_words == needs_words
 
-  Part { name, rule: Rule { kind: :wrapper, occurs, may_hold: Set.of(may_hold) }, element }
+  rule = Rule { kind: :wrapper, occurs, may_hold: Set.of(may_hold), needs_words }
+  Part { name, rule, element }
 }
 
 // Declares something that stands by itself, such as an icon or an input. It's written <name/>.

@@ -14,7 +14,7 @@ pub table Occurs | is_required: Bool | may_repeat: Bool {
   any_number     | false             | true
 }
 
-pub data Rule { kind: Kind, occurs: Occurs, may_hold: Set<Text> = Set() }
+pub data Rule { kind: Kind, occurs: Occurs, may_hold: Set<Text> = Set(), needs_words: Bool = false }
 
 // The rule for each declared name.
 pub type Rules = Map<Text, Rule>
@@ -74,27 +74,42 @@ fn check_pairs(tokens: [Token]) fails Fault {
 // A link with nothing to click is no better than a missing one.
 fn check_content(tokens: [Token], rules: Rules) fails Fault {
   proved require validity.is_paired(tokens)
-  claim succeeds == (not validity.is_blank(tokens) and validity.fills_required(tokens, rules))
+  claim succeeds
+    == (not validity.is_blank(tokens)
+      and validity.fills_required(tokens, rules)
+      and validity.has_needed_words(tokens, rules))
   claim if fails fault { reasons.is_true(fault, tokens, rules) }
 
   if not tokens.any(is_content) { fail Fault { problem: :blank } }
 
-  // This many of the innermost open wrappers have had no content yet.
-  var unfilled = 0
+  // This many of the innermost open wrappers have had no content yet, and this many no words.
+  var unfilled = 0, wordless = 0
   for at, token in tokens {
     invariant validity.counts_unfilled(tokens[..at], unfilled, rules)
+    invariant validity.counts_wordless(tokens[..at], wordless)
     invariant every done in 0..at {
       not validity.closes_empty(tokens[..done], tokens[done], rules)
+        and not validity.closes_wordless(tokens[..done], tokens[done], rules)
     }
 
     proof validity.mismatch_is_final(tokens, at + 1)
     proof validity.unfilled_after_next(tokens, at)
     if is_content(token) { unfilled = 0 }
+    if wordless > 0 and has_words(token) { wordless = 0 }
     :tag(tag) = token else continue
-    if tag.form is :open { unfilled += 1 }
+    if tag.form is :open {
+      unfilled += 1
+      wordless += 1
+    }
+
     if tag.form is :close and unfilled > 0 {
       if rule_for(rules, tag.name).occurs.is_required { fail tag.fault(:empty(tag.name)) }
       unfilled -= 1
+    }
+
+    if tag.form is :close and wordless > 0 {
+      if rule_for(rules, tag.name).needs_words { fail tag.fault(:wordless(tag.name)) }
+      wordless -= 1
     }
   }
 }
@@ -106,6 +121,17 @@ fn is_content(token: Token) -> Bool {
     :text(text) => text.chars.any(is_visible)
     :tag(tag) => tag.form is :object | :value
   }
+}
+
+fn has_words(token: Token) -> Bool {
+  claim result == validity.shows_words(token)
+
+  token is :text(text) and text.chars.any(is_word_char)
+}
+
+// A few letters draw nothing, such as the Hangul fillers.
+fn is_word_char(c: Char) -> Bool {
+  (unicode.is_letter(c) or unicode.is_digit(c)) and is_visible(c)
 }
 
 // Unicode counts these as symbols or letters, though nothing is drawn for them: the braille blank,

@@ -14,6 +14,7 @@ pub type Problem =
   | never_opened(Text)
   | blank
   | empty(Text)
+  | wordless(Text)
   | missing(Text, Kind)
   | repeated(Text)
   | not_allowed_inside(Text, Text)  // The inner part comes first.
@@ -33,6 +34,7 @@ pub Problem is Shown {
       :never_opened(name) => "</{name}> has no open <{name}> to close"
       :blank => "the translation is blank"
       :empty(name) => "<{name}> is required, but has nothing visible inside it"
+      :wordless(name) => "<{name}> needs words of its own inside it"
       :missing(name, kind) => "{written(name, kind)} is required, but is missing"
       :repeated(name) => "'{name}' may only be used once"
       :not_allowed_inside(inner, outer) => "'{inner}' can't go inside <{outer}>"

@@ -46,6 +46,7 @@ pub spec fn is_true_of_tag(problem: Problem, tokens: [Token], at: Int, rules: Ru
       and validity.open_after(before) is some(open)
       and not open.has(name)
     :empty(name) => tag.name == name and validity.closes_empty(before, token, rules)
+    :wordless(name) => tag.name == name and validity.closes_wordless(before, token, rules)
     :repeated(name) => tag.name == name
       and tag.form is not :close
       and rules.get(name)?.occurs is some(:once | :at_most_once)

@@ -1,6 +1,7 @@
 // Defines what it means for a translation to keep its rules. The checks are proved against these
-// definitions, which are never run. They share only `is_visible` with the code.
+// definitions, which are never run. They share only `is_visible` and `unicode` with the code.
 
+import unicode
 import ./checks { Rules, is_visible }
 import ./problem { Kind }
 import ./syntax { Form, Token }
@@ -129,11 +130,37 @@ pub spec fn fills_required(tokens: [Token], rules: Rules) -> Bool {
   every at in 0..tokens.size { not closes_empty(tokens[..at], tokens[at], rules) }
 }
 
+pub spec fn shows_words(token: Token) -> Bool {
+  :text(text) = token else return false
+  any c in text.chars {
+    is_visible(c) and (unicode.is_letter(c) or unicode.is_digit(c))
+  }
+}
+
+pub spec fn has_words_from(tokens: [Token], start: Int) -> Bool {
+  any at in 0..tokens.size { at >= start and shows_words(tokens[at]) }
+}
+
+pub spec fn needs_words(rules: Rules, name: Str) -> Bool {
+  rules.get(name) is some(rule) and rule.needs_words
+}
+
+pub spec fn closes_wordless(before: [Token], token: Token, rules: Rules) -> Bool {
+  :tag(tag) = token else return false
+  start = open_starts(before).last() else return false
+  tag.form is :close and needs_words(rules, tag.name) and not has_words_from(before, start)
+}
+
+pub spec fn has_needed_words(tokens: [Token], rules: Rules) -> Bool {
+  every at in 0..tokens.size { not closes_wordless(tokens[..at], tokens[at], rules) }
+}
+
 pub spec fn keeps_rules(tokens: [Token], rules: Rules) -> Bool {
   has_only_declared(tokens, rules)
     and is_paired(tokens)
     and not is_blank(tokens)
     and fills_required(tokens, rules)
+    and has_needed_words(tokens, rules)
     and has_all_required(tokens, rules)
     and repeats_as_allowed(tokens, rules)
     and nests_as_allowed(tokens, rules)
@@ -159,5 +186,13 @@ pub proof fn unfilled_after_next(tokens: [Token], at: Int) {
     is_unfilled(tokens[..at + 1], name)
       == (is_tag(tokens[at], :open, name)
         or (is_unfilled(tokens[..at], name) and not shows_something(tokens[at])))
+  }
+}
+
+// Whether the innermost `count` open wrappers have had no words, and all the others have.
+pub spec fn counts_wordless(tokens: [Token], count: Int) -> Bool {
+  starts = open_starts(tokens)
+  0 <= count <= starts.size and every depth, start in starts {
+    has_words_from(tokens, start) == (depth < starts.size - count)
   }
 }

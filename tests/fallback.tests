@@ -110,6 +110,7 @@ table Entry          | source: Str?               | is_usable: Bool {
   never_opened       | "a</terms>"                | false
   blank              | ""                         | false
   empty              | "a<terms></terms>"         | false
+  wordless           | "<terms>.</terms>"         | false
   missing            | "a"                        | false
   repeated           | "<terms>a</terms><i/><i/>" | false
   not_allowed_inside | "<terms><i/></terms>"      | false
@@ -117,7 +118,7 @@ table Entry          | source: Str?               | is_usable: Bool {
 
 fn expect_every_rejection_reported(entries: [Entry]) {
   prompt = Declaration<Element>([
-    wrapper("terms", :link("/terms")),
+    wrapper("terms", :link("/terms"), needs_words: true),
     wrapper("b", :bold, occurs: :any_number),
     object("i", :icon, occurs: :at_most_once),
   ])
