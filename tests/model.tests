@@ -6,10 +6,10 @@ import sentences { Declaration, Occurs, Part, object, value, wrapper }
 
 // The first three are wrappers. `stranger` is an object that's never declared.
 type Name = terms | help | bold | icon | user | stranger
-type Draft = word | space | part(Name, List<Draft>)
+type Draft = word | sign | space | part(Name, List<Draft>)
 
 // `occurs` has an item for each declared name, and each pair is an outer name and an inner one.
-data Model { occurs: [Occurs; 5], forbidden: List<(Name, Name)> }
+data Model { occurs: [Occurs; 5], forbidden: List<(Name, Name)>, needing_words: List<Name> = [] }
 
 const wrappers: List<Name> = [:terms, :help, :bold]
 const declared: List<Name> = [:terms, :help, :bold, :icon, :user]
@@ -20,6 +20,7 @@ fn source_of(drafts: [Draft]) -> Text {
   for draft in drafts {
     source.add(match draft {
       :word => "é"
+      :sign => "."
       :space => " "
       :part(:user, _) => `{user}`
       :part(name, inside) if wrappers.has(name) => "<{name.name}>{source_of(inside)}</{name.name}>"
@@ -35,6 +36,7 @@ fn output_of(drafts: [Draft]) -> Text {
   for draft in drafts {
     output.add(match draft {
       :word => "é"
+      :sign => "."
       :space => " "
       :part(:user, _) => hostile_user
       :part(name, inside) => "{name.name}({output_of(inside)})"
@@ -60,7 +62,7 @@ fn uses_of(name: Name, drafts: [Draft]) -> Int {
 }
 
 fn shows_something(drafts: [Draft]) -> Bool {
-  flattened(drafts).any(draft => draft is :word | :part(:icon | :user, _))
+  flattened(drafts).any(draft => draft is :word | :sign | :part(:icon | :user, _))
 }
 
 table allows(occurs: Occurs, count: Int) -> Bool {
@@ -76,6 +78,7 @@ fn Model.accepts(self, drafts: [Draft]) -> Bool {
     :part(outer, inside) = draft else continue
     if not wrappers.has(outer) { continue }
     if not allows(@occurs[Int(outer)], 0) and not shows_something(inside) { return false }
+    if @needing_words.has(outer) and not flattened(inside).has(:word) { return false }
     for inner in declared {
       if inner != :user and @forbidden.has((outer, inner)) and uses_of(inner, inside) > 0 {
         return false
@@ -94,7 +97,7 @@ fn Model.part(self, name: Name) -> Part<Name> {
   if name is :icon { return object(name.name, name, occurs) }
   may_hold =
     declared.filter(inner => not @forbidden.has((name, inner))).map(inner => "{inner.name}")
-  wrapper(name.name, name, occurs, may_hold)
+  wrapper(name.name, name, occurs, may_hold, needs_words: @needing_words.has(name))
 }
 
 // Returns what the package renders, or none if it rejects the translation.
@@ -116,6 +119,7 @@ fn random_model(edit rng: random.Rng) -> Model {
     model.forbidden.push((wrappers[rng.below(3)], declared[rng.below(5)]))
   }
 
+  for _ in 0..rng.below(3) { model.needing_words.push(wrappers[rng.below(3)]) }
   model
 }
 
@@ -128,7 +132,7 @@ fn random_drafts(edit rng: random.Rng, depth: Int) -> List<Draft> {
       6..=10 => :part(:user, [])
       11..=15 => :space
       16..=32 if depth > 0 => :part(wrappers[rng.below(3)], random_drafts(edit rng, depth - 1))
-      else => :word
+      else => if rng.below(4) == 0 { :sign } else { :word }
     })
   }
 

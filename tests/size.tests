@@ -57,3 +57,12 @@ test "so is one with very many different parts, in any mix of kinds, inside a wr
   expect sentence.render(values, text => Int(text.size), (_, sizes) => max(sizes.sum(), 1))
     == [names.size]
 }
+
+test "so is one whose only word is deep inside wrappers that all need it" {
+  declaration = Declaration([
+    wrapper("b", Element.bold, occurs: :any_number, may_hold: ["b"], needs_words: true),
+  ])
+
+  sentence = declaration.check("en", "<b>.".repeat(repeats) + "a" + ".</b>".repeat(repeats))
+  expect sentence.render([], _ => 0, (_, depths) => depths.sum() + 1) == [repeats]
+}
