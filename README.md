@@ -27,7 +27,7 @@ fn element_html(element: Element, children: List<Html>) -> Html {
 
 fn main() {
   prompt = Declaration<Element>([
-    wrapper("terms", :link("/terms"), may_hold: ["icon"]),
+    wrapper("terms", :link("/terms"), may_hold: ["icon"], needs_words: true),
     object("icon", :icon, occurs: :at_most_once),
     value("name"),
   ])
@@ -66,6 +66,9 @@ demo/main.stet is a longer example. Build it with `stet build demo/main.stet`, a
   of them names it in `may_hold`.
 - A required wrapper has to hold visible text, a value or an object. A value counts even if you
   then give a blank one, which leaves nothing to click.
+- To rule that out, declare the wrapper with `needs_words: true`. Every use of it, required or
+  optional, then has to hold a visible letter or digit, of any script, in the translation's own
+  text. Text in a wrapper inside it counts. Values, objects, punctuation and symbols don't.
 - Tags have no attributes. For the signs themselves, translators write `\<`, `\{`, `\}` and `\\`.
 
 ## Calls
@@ -80,6 +83,10 @@ demo/main.stet is a longer example. Build it with `stet build demo/main.stet`, a
 A `Sentence` can be kept and rendered many times. Your functions may use ports, and their failures
 are passed on. `text` is given raw text, so it has to do any escaping that your output needs, as
 `Html` does by itself. Plurals, number formats and matching `fr-CA` to `fr` are left to you.
+
+**A value is inserted byte for byte, with nothing put around it.** So one that has a direction
+control, such as U+202E, can change the direction of the text after it. Guarding against that is
+left to you.
 
 ## What's proved
 

@@ -25,7 +25,7 @@ fn element_html(element: Element, children: List<Html>) -> Html {
 
 fn main() {
   prompt = Declaration<Element>([
-    wrapper("terms", :link("/terms"), may_hold: ["b"]),
+    wrapper("terms", :link("/terms"), may_hold: ["b"], needs_words: true),
     wrapper("b", :strong, occurs: :any_number),
     object("agree", :checkbox),
     value("name"),

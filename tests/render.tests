@@ -34,6 +34,10 @@ test "a value that looks like markup is text" {
   expect_shown_as_text(each("<icon/>", "</terms>", "icon/", `{name}`, `\<`, `\`, "&lt;", ""))
 }
 
+test "nothing is put around a value that has a direction control" {
+  expect_shown_as_text("Ann\u{202e}")
+}
+
 test "any value is text" (name: Text) { expect_shown_as_text(name) }
 
 test "an empty value makes no piece of text" {
