@@ -56,6 +56,7 @@ fn check_pairs(tokens: [Token]) fails Fault {
   var open = List<Tag>()
   for at, token in tokens {
     invariant validity.open_after(tokens[..at]) == open.map(opening => opening.name)
+    invariant validity.lists_open_tags(tokens[..at], open)
 
     :tag(tag) = token else continue
     if tag.form is :open { open.push(tag) }

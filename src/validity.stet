@@ -4,7 +4,7 @@
 import unicode
 import ./checks { Rules, is_visible }
 import ./problem { Kind }
-import ./syntax { Form, Token }
+import ./syntax { Form, Tag, Token }
 
 pub spec fn is_written_as(kind: Kind, form: Form) -> Bool {
   match kind {
@@ -81,6 +81,13 @@ pub spec fn open_starts(tokens: [Token]) -> [Int] {
     :open => starts + [tokens.size - 1]
     :close => starts[..max(starts.size - 1, 0)]
     :object | :value => starts
+  }
+}
+
+pub spec fn lists_open_tags(tokens: [Token], tags: [Tag]) -> Bool {
+  starts = open_starts(tokens)
+  tags.size == starts.size and every depth, start in starts {
+    tokens[start] is :tag(tag) and tag == tags[depth] and tag.form is :open
   }
 }
 
