@@ -101,15 +101,17 @@ records where a tag starts.
   - It has only declared parts, each written as its own kind, and its tags pair up.
   - It has every required part, and nothing repeats or nests unless that was allowed.
   - It has visible text, a value or an object, and so does every use of a required wrapper.
+  - Every use of a wrapper that needs words holds a visible letter or digit of its text.
 - If it rejects a translation that it could read, the `problem` is one that the translation really
-  has, and any `position` is that of a tag that has it.
+  has, and any `position` is that of a tag that has it. For a wrapper that's never closed, that's
+  the opening tag of the innermost one that's still open at the end.
 - `choose` returns the translation in the first language that `check` accepts, and fails only if
   there is none. It reports every rejection on the way, once and in order, and its failure has them
   all.
 - `render` builds each wrapper and object once, from the element that was declared for its name,
   and builds no others, whatever the values are.
 - Its output has the translation's order, nesting and text, with nothing lost or added. Each value
-  is there as text, byte for byte.
+  is there as text, byte for byte. So a wrapper that needs words has them, whatever the values are.
 - It fails only if a declared value isn't given, or a name is given twice, and the error says which.
 - `check`, `choose` and `render` always end, and never panic. That includes reading a translation,
   but not running out of memory.
@@ -120,11 +122,12 @@ Generic code is proved with `Int` elements and the functions in proved.stet, whi
 
 - How tags and escapes are read, and the reason and position for a mistake in them. The reader is
   compared with a plain model on about 150,000 short strings.
-- Which characters are visible, which can be in a name, and that invisible ones in a tag are
-  ignored. Every character is tried in a link, and every letter, digit and sign in a name.
+- Which characters are visible, which are letters or digits, which can be in a name, and that
+  invisible ones in a tag are ignored. Every character is tried in a link, both with and without
+  `needs_words`, and every letter, digit and sign in a name.
 - Which problem is reported when there are several, and the words of each message.
-- The defaults for `occurs` and `may_hold`, that `text` is given whole runs of text, and that your
-  functions' failures are passed on.
+- The defaults for `occurs`, `may_hold` and `needs_words`, that `text` is given whole runs of text,
+  and that your functions' failures are passed on.
 - The whole path from a translation to its output, which is compared with a plain model on 10,000
   random translations.
 - That a translation with 200,000 tags, or 100,000 levels of them, is handled in good time. That

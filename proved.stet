@@ -1,12 +1,13 @@
 // The prover checks a function that takes closures only for the closures that it's given, so this
 // file gives it some. The package's users can't import it.
 
-part proofs/rendering
+part proofs/rendering, proofs/words
 
 import ./sentences {
   Declaration, NoUsableTranslation, Rejection, Sentence, gives_each_once, is_true_of_values,
   values_by_name,
 }
+import ./src/checks { Rules }
 import ./src/output { assemble }
 import ./src/syntax { Token }
 import ./src/validity
@@ -148,4 +149,17 @@ pub proof fn renders_as_written(sentence: Sentence<Int>, values: [(Str, Str)]) {
   if values_by_name(values, rules) returns by_name {
     assembles_as_written(sentence.tokens, elements, by_name)
   }
+}
+
+// A reader never gets from the start of a wrapper that needs words to its end without passing some.
+// They're in the translation's own text, which is rendered as written whatever the values are.
+pub proof fn has_words_to_click(sentence: Sentence<Int>, name: Str, start: Int, end: Int) {
+  require 0 <= start < end < sentence.tokens.size
+  require sentence.declaration.rules.value.get(name) is some(rule) and rule.needs_words
+  require validity.is_tag(sentence.tokens[start], :open, name)
+  require validity.is_tag(sentence.tokens[end], :close, name)
+  claim any at in start..end { validity.shows_words(sentence.tokens[at]) }
+
+  stays_open_until_words(sentence.tokens, sentence.declaration.rules.value, name, start, end)
+  innermost_starts_last(sentence.tokens[..end])
 }
