@@ -31,6 +31,11 @@ test "signs that begin no tag are text" {
   expect outline(source) == source
 }
 
+test "so are near misses of a tag that have no letter or slash straight after a <" {
+  source = each("<0/", `<0 alt="x"/>`, "<_icon/", "< icon>", "＜icon/＞")
+  expect outline(source) == source
+}
+
 test "a mark on a sign doesn't start a name" {
   crossed_out = "a <\u{338}b> c"
   expect outline(crossed_out) == crossed_out
