@@ -14,7 +14,12 @@ None.
 7. No translation, however broken, crashes or hangs my program.
 8. A wrapper that I said needs words never reaches a reader without any, whatever values I give.
 9. A wrapper needs words only if I said so. Saying so changes nothing about how it's rendered.
-10. A rejection's reason is true of the translation, and its position is that of the tag at fault.
+10. A rejection's reason is true of the translation, and its position is that of the tag, plural
+    or label at fault.
+11. Whatever numbers I give, an accepted translation shows the right form of each plural, and what
+    the reader gets keeps all of my rules. No number makes a required link vanish.
+12. If I declare no count, plurals change nothing about which translations are accepted, or how
+    they're rendered.
 
 ## Other rules
 - Spaces inside a tag or braces don't matter, except that an opening tag's name has to touch its
@@ -23,10 +28,19 @@ None.
   misses such as `<0/`, `<0 alt="x"/>`, `<_icon/`, `< icon>` and a tag in fullwidth brackets are text.
 - Invisible characters, such as direction marks and soft hyphens, are ignored in deciding what's a
   tag or a value and what its name is. In text they're kept. A declared name can't have any.
-- A brace that's no part of a `{name}` is an error, unless it's escaped.
-- A backslash that isn't before one of `< > { } \` is text.
-- A value whose name wasn't declared is ignored, so several sentences can share one list of values.
-  A name that's given twice is refused.
+- A brace that's no part of a `{name}` or a plural is an error, unless it's escaped.
+- A backslash that isn't before one of `< > { } \`, or before `#` in a form, is text.
+- Outside its forms, a plural ignores invisible characters, and spaces too, even after an `=`.
+- The number in a label has the digits 0 to 9, any number of them, and no sign. Leading zeros are
+  dropped, so `=01` is the label `=1`.
+- A mistake in a plural's syntax is reported where a label or the last `}` should be, or at the
+  plural's `{` if it comes before the forms. If the translation ends inside plurals, the innermost
+  one's `{` is reported. A plural with no forms is reported as lacking the first that it needs.
+- A language's plural rule is mine for its whole name, or else mine for its name up to the first
+  hyphen, or else the built-in one. Capitals matter, and an underscore isn't a hyphen.
+- If my rule picks a form that I didn't list, a plural that has it shows it, and others show `other`.
+- A value or a count whose name wasn't declared as one is ignored, even a negative count, so several
+  sentences can share one list. A name that's given twice is refused, even once as each.
 - A value is inserted byte for byte, with nothing put around it, even if it has a direction control.
 - A blank translation is rejected even if every part is optional, since catalogs use one to mean
   "not translated yet". Spaces, control characters, symbols that draw nothing and zero-width
@@ -39,15 +53,22 @@ None.
 - Letters and digits are Unicode's letters and decimal digits, in words as in names. So `規` and `٣`
   count, and other numerals, such as `²`, `①`, `Ⅳ` and `፩`, don't.
 - Only a translation's first problem is reported. They're looked for in this order: syntax, names,
-  pairing, content, counts and nesting. A repeated part comes before a missing one. If several
-  wrappers refuse a part, the outermost is named.
+  plural rules and forms, pairing, content, how often parts occur, and nesting. A repeated part comes
+  before a missing one, and missing ones come in the order that I declared them, whether all readings
+  lack them or only some. If several wrappers refuse a part, the outermost is named. If several
+  plurals lack a form, it's the one that starts first.
+- In choosing the label to report for a missing part, a form has the part if it's written anywhere
+  inside it, even in just one form of an inner plural.
 - Of the problems with content, a blank translation comes first, and then the first closing tag of a
   wrapper that's required but empty, or lacks the words that it needs. One that's both is reported
-  as empty.
+  as empty, even if that's on different readings. "Blank in some of its forms" means not in all.
 - A rejection's position is where the tag or sign at fault starts. That's the second use of a
   repeated part, the inner part in bad nesting, and the closing tag of an empty, wordless or
   mismatched wrapper. A blank translation and a missing part have none.
 - If wrappers are still open at the end, the innermost one's opening tag gets "<b> is never closed".
   A closing tag that comes too early gets "expected </b>".
+- "<b> has to open and close in the same form" goes to the innermost opening tag that's still open
+  when its form ends, or to a closing tag whose wrapper was opened outside its form. But that closing
+  tag gets "expected </i>" if an `<i>` of its own form is still open.
 - Languages are tried exactly as they're listed, so one that's listed twice is tried twice.
 - A language with no translation is skipped with no report, even if its name is misspelled.
