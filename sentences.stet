@@ -18,7 +18,7 @@ pub type Problem = problem.Problem
 // Something that a translation can place by its name. Element is any type of yours, usually a
 // variant with a case for each link, style and widget.
 pub type Part<Element: Owned> { name: Text, rule: Rule, element: Element? }
-  claim (@element is none) == (@rule.kind is :value)
+  claim (@element is none) == (@rule.kind is :value | :count)
 
 spec fn Part.declares(self, name: Str, kind: Kind, occurs: Occurs) -> Bool {
   @name == name and @rule.kind == kind and @rule.occurs == occurs
@@ -59,6 +59,14 @@ pub fn value<Element: Owned>(name: Str, occurs: Occurs = :at_least_once) -> Part
   claim result.declares(name, :value, occurs) and result.rule.may_hold.is_empty()
 
   Part { name, rule: Rule { kind: :value, occurs }, element: none }
+}
+
+// Declares a whole number that you supply when you render. A translation may insert it as {name},
+// or vary its words by it with a plural, any number of times or never.
+pub fn count<Element: Owned>(name: Str) -> Part<Element> {
+  claim result.declares(name, :count, :any_number) and result.rule.may_hold.is_empty()
+
+  Part { name, rule: Rule { kind: :count, occurs: :any_number }, element: none }
 }
 
 // The parts of one sentence, which are the same in every language. Its fields and a Sentence's are
@@ -111,7 +119,7 @@ spec fn is_true_of_parts<Element: Owned>(error: DeclarationError, parts: [Part<E
 
 spec fn has_own_elements<Element: Owned>(rules: Rules, elements: Map<Text, Element>) -> Bool {
   every name: Text {
-    elements.has(name) == (rules.get(name) is some(rule) and rule.kind is not :value)
+    elements.has(name) == (rules.get(name) is some(rule) and rule.kind is :wrapper | :object)
   }
 }
 
@@ -260,15 +268,19 @@ pub fn Declaration.choose<Element: Owned, E>(
   fail NoUsableTranslation { languages, rejections }
 }
 
-// A programmer's mistake in the values for a sentence. It's the same in every language, so trying
-// one language finds it.
-pub type ValueError = not_given(Text) | given_twice(Text)
+// The number for a declared count. It's shown as `text`, such as "1,200", or else as its digits.
+pub data Count { name: Str, number: Int, text: Str? = none }
+
+// A programmer's mistake in the values or counts for a sentence. It's the same in every language,
+// so trying one language finds it.
+pub type ValueError = not_given(Text) | given_twice(Text) | negative(Text)
 
 pub ValueError is Shown {
   fn text(self) -> Text {
     match self {
       :not_given(name) => "no value was given for '{name}'"
       :given_twice(name) => "two values were given for '{name}'"
+      :negative(name) => "a negative number was given for '{name}'"
     }
   }
 }
@@ -278,14 +290,37 @@ pub ValueError is Shown {
 // - `values` has a name and a text for each declared value, even an optional one.
 // - `text` is given each whole run of text, with its values filled in. Do any escaping there.
 // - `element` is given a declared element and the pieces inside it, of which an object has none.
+// - `counts` has a number for each declared count, even one that this translation doesn't use.
 pub fn Sentence.render<Element: Owned, Output: Owned, E>(
   self,
   values: [(Str, Str)],
   text: fn(Str) -> Output fails E,
   element: fn(Element, take List<Output>) -> Output fails E,
+  counts: [Count] = [],
 ) -> List<Output> fails ValueError | E {
-  by_name = values_by_name(values, @declaration.rules.value)
-  assemble(@tokens, @declaration.elements.value, by_name, text, element)
+  given = arguments(values, counts, @declaration.rules.value)
+  assemble(@tokens, @declaration.elements.value, given.texts, text, element)
+}
+
+// The text of each value and count, and the number of each count.
+internal data Arguments { texts: Map<Text, Text>, numbers: Map<Text, Int> }
+
+internal fn arguments(values: [(Str, Str)], counts: [Count], rules: Rules) -> Arguments
+    fails ValueError {
+  var texts = values_by_name(values, rules), numbers = Map<Text, Int>()
+  for Count { name, number, text } in counts {
+    if texts.has(name) { fail :given_twice(name) }
+    texts[name] = text else "{number}"
+    numbers[name] = number
+  }
+
+  for name, rule in rules {
+    if rule.kind is not :count { continue }
+    number = numbers.get(name) else fail :not_given(name)
+    if number < 0 { fail :negative(name) }
+  }
+
+  Arguments { texts, numbers }
 }
 
 internal spec fn gives_each_once(values: [(Str, Str)], rules: Rules) -> Bool {
@@ -298,6 +333,7 @@ internal spec fn is_true_of_values(error: ValueError, values: [(Str, Str)], rule
   match error {
     :not_given(name) => rules.get(name)?.kind is some(:value) and not gives(values, name)
     :given_twice(name) => any at, pair in values { pair.0 == name and gives(values[..at], name) }
+    :negative(_) => false
   }
 }
 

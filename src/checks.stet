@@ -19,10 +19,11 @@ pub data Rule { kind: Kind, occurs: Occurs, may_hold: Set<Text> = Set(), needs_w
 // The rule for each declared name.
 pub type Rules = Map<Text, Rule>
 
-table kind_of(form: Form) -> Kind {
-  :open or :close => :wrapper
-  :object         => :object
-  :value          => :value
+table suits(form: Form, kind: Kind) -> Bool {
+  :open or :close | :wrapper         => true
+  :object         | :object          => true
+  :value          | :value or :count => true
+  _               | _                => false
 }
 
 pub fn check_tokens(tokens: [Token], rules: Rules) fails Fault {
@@ -43,7 +44,7 @@ fn check_names(tokens: [Token], rules: Rules) fails Fault {
   for token in tokens {
     :tag(tag) = token else continue
     rule = rules.get(tag.name) else fail tag.fault(:undeclared(tag.name))
-    if rule.kind != kind_of(tag.form) { fail tag.fault(:wrong_form(tag.name, rule.kind)) }
+    if not suits(tag.form, rule.kind) { fail tag.fault(:wrong_form(tag.name, rule.kind)) }
   }
 }
 

@@ -1,7 +1,7 @@
 // What can be wrong with a translation, in words that can be passed on to its translator.
 
 // What a declared name stands for, which decides how a translation has to write it.
-pub type Kind = wrapper | object | value
+pub type Kind = wrapper | object | value | count
 
 // Each Text is the name of a part.
 pub type Problem =
@@ -46,6 +46,6 @@ fn written(name: Str, kind: Kind) -> Text {
   match kind {
     :wrapper => "<{name}>…</{name}>"
     :object => "<{name}/>"
-    :value => "\{{name}}"
+    :value | :count => "\{{name}}"
   }
 }

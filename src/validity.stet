@@ -10,7 +10,7 @@ pub spec fn is_written_as(kind: Kind, form: Form) -> Bool {
   match kind {
     :wrapper => form is :open | :close
     :object => form is :object
-    :value => form is :value
+    :value | :count => form is :value
   }
 }
 

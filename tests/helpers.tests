@@ -1,4 +1,4 @@
-import sentences { Declaration, Part, Problem, Sentence }
+import sentences { Count, Declaration, Part, Problem, Sentence }
 
 pub type Element = link(Text) | bold | icon
 
@@ -11,11 +11,16 @@ pub fn problem_with(source: Str, parts: List<Part<Element>>) -> Problem? {
 
 pub type Node = text(Text) | element(Element, List<Node>)
 
-pub fn tree(sentence: Sentence<Element>, values: [(Str, Str)] = []) -> List<Node> {
+pub fn tree(
+  sentence: Sentence<Element>,
+  values: [(Str, Str)] = [],
+  counts: [Count] = [],
+) -> List<Node> {
   sentence.render(
     values,
     text => Node.text(text),
     (element, children) => Node.element(element, children),
+    counts,
   )
 }
 

@@ -113,4 +113,5 @@ test "a programmer's mistake names the part" {
     == "a wrapper may hold 'a', which isn't declared"
   expect ValueError.not_given("a").text() == "no value was given for 'a'"
   expect ValueError.given_twice("a").text() == "two values were given for 'a'"
+  expect ValueError.negative("a").text() == "a negative number was given for 'a'"
 }
