@@ -132,6 +132,8 @@ spec fn marks_for(token: Token, elements: Map<Text, Int>, values: Map<Text, Text
       :close => [Mark.end(elements.get(tag.name) else 0)]
       :object => [Mark.start, Mark.end(elements.get(tag.name) else 0)]
     }
+    :number(count) => as_text((values.get(count.name.value) else "").bytes)
+    else => []
   }
 }
 

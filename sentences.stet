@@ -211,7 +211,7 @@ pub fn Declaration.check(self, language: Str, source: Str) -> Sentence<Element> 
 
   claim if fails rejection { rejection.language == language }
 
-  tokens = checked_tokens(source, @rules.value) catch fault {
+  tokens = checked_tokens(source, @rules.value, language) catch fault {
     position = fault.offset.map(offset => scan.position(source, offset))
     fail Rejection { language, problem: fault.problem, position }
   }
@@ -229,9 +229,9 @@ spec fn is_true_of(rejection: Rejection, source: Str, tokens: [Token], rules: Ru
   }
 }
 
-fn checked_tokens(source: Str, rules: Rules) -> List<Token> fails Fault {
+fn checked_tokens(source: Str, rules: Rules, language: Str) -> List<Token> fails Fault {
   tokens = tokenize(source)
-  check_tokens(tokens, rules)
+  check_tokens(tokens, rules, language)
   tokens
 }
 

@@ -26,11 +26,12 @@ table suits(form: Form, kind: Kind) -> Bool {
   _               | _                => false
 }
 
-pub fn check_tokens(tokens: [Token], rules: Rules) fails Fault {
+pub fn check_tokens(tokens: [Token], rules: Rules, language: Str) fails Fault {
   claim succeeds == validity.keeps_rules(tokens, rules)
   claim if fails fault { reasons.is_true(fault, tokens, rules) }
 
   check_names(tokens, rules)
+  check_forms(tokens, language)
   check_pairs(tokens)
   check_content(tokens, rules)
   check_counts(tokens, rules)
@@ -42,9 +43,22 @@ fn check_names(tokens: [Token], rules: Rules) fails Fault {
   claim if fails fault { reasons.is_true(fault, tokens, rules) }
 
   for token in tokens {
-    :tag(tag) = token else continue
-    rule = rules.get(tag.name) else fail tag.fault(:undeclared(tag.name))
-    if not suits(tag.form, rule.kind) { fail tag.fault(:wrong_form(tag.name, rule.kind)) }
+    if token is :tag(tag) {
+      rule = rules.get(tag.name) else fail tag.fault(:undeclared(tag.name))
+      if not suits(tag.form, rule.kind) { fail tag.fault(:wrong_form(tag.name, rule.kind)) }
+    }
+
+    if token is :plural(count) | :number(count) {
+      name = count.name.value
+      rule = rules.get(name) else fail count.fault(:undeclared(name))
+      if rule.kind is not :count { fail count.fault(:wrong_form(name, rule.kind)) }
+    }
+  }
+}
+
+fn check_forms(tokens: [Token], language: Str) fails Fault {
+  for token in tokens {
+    if token is :plural(count) { fail count.fault(:no_plural_rule(language)) }
   }
 }
 
@@ -122,6 +136,8 @@ fn is_content(token: Token) -> Bool {
   match token {
     :text(text) => text.chars.any(is_visible)
     :tag(tag) => tag.form is :object | :value
+    :number(_) => true
+    :plural(_) | :form(_) | :form_end(_) | :plural_end(_) => false
   }
 }
 

@@ -20,6 +20,7 @@ pub fn assemble<Element: Owned, Output: Owned, E>(
     proof validity.mismatch_is_final(tokens, at + 1)
     match token {
       :text(more) => words.add(more)
+      :number(count) => words.add(look_up(values, count.name.value))
       :tag(tag) if tag.form is :value => words.add(look_up(values, tag.name))
       :tag(tag) => {
         if not words.is_empty() { siblings.push(text(words)) }
@@ -33,6 +34,7 @@ pub fn assemble<Element: Owned, Output: Owned, E>(
           siblings.push(element(look_up(elements, tag.name), children))
         }
       }
+      :plural(_) | :form(_) | :form_end(_) | :plural_end(_) => panic("a reading has no plurals")
     }
   }
 

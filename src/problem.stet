@@ -3,13 +3,18 @@
 // What a declared name stands for, which decides how a translation has to write it.
 pub type Kind = wrapper | object | value | count
 
-// Each Text is the name of a part.
+// Each Text is the name of a part, unless a comment says otherwise.
 pub type Problem =
   | malformed_tag
   | malformed_value
+  | malformed_plural
+  | malformed_form
+  | unclosed_plural(Text)
+  | form_given_twice(Text)  // A label.
   | undeclared(Text)
   | wrong_form(Text, Kind)
-  | never_closed(Text)  // It's still open when a wrapper around it closes.
+  | no_plural_rule(Text)  // A language.
+  | never_closed(Text)    // It's still open when a wrapper around it closes.
   | open_at_end(Text)
   | never_opened(Text)
   | blank
@@ -27,8 +32,15 @@ pub Problem is Shown {
     match self {
       :malformed_tag => `expected <name>, </name> or <name/>, or \< for the sign itself`
       :malformed_value => `expected {name}, or \{ or \} for the brace itself`
+      :malformed_plural =>
+        `expected {name} or {name, plural, one {…} other {…}}, or \{ for the brace itself`
+      :malformed_form => `expected the plural's last }, or a label and then {…}. `
+        + "A label is zero, one, two, few, many, other, or = and a whole number"
+      :unclosed_plural(name) => "the plural of '{name}' is never closed"
+      :form_given_twice(label) => "the form '{label}' is given twice"
       :undeclared(name) => "this sentence has no part named '{name}'"
       :wrong_form(name, kind) => "'{name}' has to be written as {written(name, kind)}"
+      :no_plural_rule(language) => "no plural rule is known for '{language}'"
       :never_closed(name) => "expected </{name}>"
       :open_at_end(name) => "<{name}> is never closed"
       :never_opened(name) => "</{name}> has no open <{name}> to close"

@@ -1,7 +1,8 @@
-// Splits a translation into text and tags. It knows nothing of what the programmer declared.
+// Splits a translation into text, tags and plurals. It knows nothing of what was declared.
 
 import scan { Scanner }
 import unicode { is_default_ignorable }
+import ./languages { Category }
 import ./problem { Fault, Problem }
 
 // These are written <name>, </name>, <name/> and {name}.
@@ -10,12 +11,35 @@ pub type Form = open | close | object | value
 // The offset is where the tag starts in the translation, in bytes.
 pub data Tag { form: Form, name: Text, offset: Size }
 
-pub type Token = text(Text) | tag(Tag)
+// A plural's opening brace, or a # in one of its forms. They share one name, so that a long name
+// and many #s can't fill the memory.
+pub data CountUse { name: Frozen<Text>, offset: Size }
+
+// A label such as "few" or "=0", where it starts, and the index of its plural's token.
+pub data PluralForm { label: Text, offset: Size, plural: Size }
+
+// Plurals are kept flat, as wrappers are, so that nothing has to recurse however deep they go.
+pub type Token =
+  | text(Text)
+  | tag(Tag)
+  | number(CountUse)
+  | plural(CountUse)
+  | form(PluralForm)
+  | form_end(Size)  // This and the next have the index of the token that they end.
+  | plural_end(Size)
+
+// A plural or a form that's still being read, and the index of the token that started it.
+data Block { start: Size, is_form: Bool, count: CountUse }
 
 const special = ascii_set(`<{}\`)
+const special_in_form = ascii_set(`<{}\#`)
 const escapable = ascii_set(`<>{}\`)
 
 pub fn Tag.fault(self, take problem: Problem) -> Fault { Fault { problem, offset: @offset } }
+
+pub fn CountUse.fault(self, take problem: Problem) -> Fault { Fault { problem, offset: @offset } }
+
+pub fn PluralForm.fault(self, take problem: Problem) -> Fault { Fault { problem, offset: @offset } }
 
 pub fn is_name(name: Str) -> Bool {
   name.chars.first() is some(first) and can_start_name(first) and name.chars.all(is_name_char)
@@ -34,36 +58,94 @@ pub fn tokenize(source: Str) -> List<Token> fails Fault {
   claim terminates
 
   var input = scan.new(source), tokens = List<Token>()
-  while not input.is_at_end() { tokens.push(read_token(edit input)) }
+  var open = List<Block>(), labels = Set<(Size, Text)>()
+  while not input.is_at_end() {
+    token = read_token(edit input, open.last())
+    match token {
+      :plural(count) => open.push(Block { start: tokens.size, is_form: false, count })
+      :form(form) => {
+        if labels.has((form.plural, form.label)) { fail form.fault(:form_given_twice(form.label)) }
+        labels.add((form.plural, form.label))
+        open.push(Block { start: tokens.size, is_form: true, count: open[open.size - 1].count })
+      }
+      :form_end(_) | :plural_end(_) => _ = open.pop()
+      :text(_) | :tag(_) | :number(_) => {}
+    }
+
+    tokens.push(token)
+  }
+
+  if open.last() is some(Block { count, .. }) {
+    fail count.fault(:unclosed_plural(count.name.value))
+  }
+
   tokens
 }
 
-fn read_token(edit input: Scanner) -> Token fails Fault {
+fn read_token(edit input: Scanner, innermost: read Block?) -> Token fails Fault {
   claim if succeeds and old input.remaining() > 0 { input.remaining() < old input.remaining() }
   claim if succeeds and result is :tag(tag) { tag.offset == old input.offset() }
 
   // Text is just what was written, apart from the backslash of an escape.
   claim if succeeds and result is :text(text) {
     (old input.rest).bytes == text.bytes + input.rest.bytes
-      or (text is "<" | ">" | `{` | `}` | `\`
+      or (text is "<" | ">" | `{` | `}` | `\` | "#"
         and (old input.rest).bytes == ['\\'] + text.bytes + input.rest.bytes)
   }
 
   offset = input.offset()
+  if innermost is some(block) {
+    if not block.is_form { return read_between_forms(edit input, block) }
+    if input.eat(`}`) { return :form_end(block.start) }
+    if input.eat("#") { return :number(CountUse { name: block.count.name, offset }) }
+    if input.eat(`\#`) { return :text("#") }
+  }
+
   if input.eat("<") { return read_after_angle(edit input, offset) }
   if input.eat(`\`) { return :text(read_after_backslash(edit input)) }
-  if input.eat(`{`) {
-    if read_name(edit input) is some(name) and input.eat(`}`) {
-      return :tag(Tag { form: :value, name, offset })
-    }
-
-    fail Fault { problem: :malformed_value, offset }
-  }
+  if input.eat(`{`) { return read_after_brace(edit input, offset) }
 
   // This is usually the end of a value that lost its first brace, whose name a reader would see.
   if input.eat(`}`) { fail Fault { problem: :malformed_value, offset } }
 
+  if innermost is not none { return :text(input.eat_until_one_of(special_in_form)) }
   :text(input.eat_until_one_of(special))
+}
+
+fn read_after_brace(edit input: Scanner, offset: Size) -> Token fails Fault {
+  name = read_name(edit input) else fail Fault { problem: :malformed_value, offset }
+  if input.eat(`}`) { return :tag(Tag { form: :value, name, offset }) }
+  if not input.eat(",") { fail Fault { problem: :malformed_value, offset } }
+  if read_name(edit input) == "plural" and input.eat(",") {
+    return :plural(CountUse { name: Frozen.of(name), offset })
+  }
+
+  fail Fault { problem: :malformed_plural, offset }
+}
+
+fn read_between_forms(edit input: Scanner, plural: Block) -> Token fails Fault {
+  skip_spaces(edit input)
+  if input.is_at_end() {
+    fail plural.count.fault(:unclosed_plural(plural.count.name.value))
+  }
+
+  if input.eat(`}`) { return :plural_end(plural.start) }
+  offset = input.offset()
+  if read_label(edit input) is some(label) and input.eat(`{`) {
+    return :form(PluralForm { label, offset, plural: plural.start })
+  }
+
+  fail Fault { problem: :malformed_form, offset }
+}
+
+// A number is kept as its digits, with no leading zeros, so that it can be of any size.
+fn read_label(edit input: Scanner) -> Text? {
+  is_exact = input.eat("=")
+  word = try read_name(edit input)
+  if not is_exact { return (try Category.from_name(word)).name }
+  if not word.bytes.all(byte => byte.is_digit()) { return none }
+  digits = word[word.skip(0, "0")..]
+  if digits.is_empty() { "=0" } else { "={digits}" }
 }
 
 // A < that begins no tag is text, as in "a < b" or "<3". But one that touches a letter or a slash

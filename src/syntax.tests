@@ -1,9 +1,13 @@
-// Writes text as it is, and each tag in square brackets.
+// Writes text as it is, and each other token in square brackets.
 fn outline(source: Str) -> Text {
   tokenize(source)
     .map(token => match token {
       :text(text) => text
       :tag(tag) => "[{tag.form} {tag.name}]"
+      :number(count) => "[# {count.name}]"
+      :plural(count) => "[plural {count.name}"
+      :form(form) => "[{form.label}:"
+      :form_end(_) | :plural_end(_) => "]"
     })
     .join("")
 }
@@ -60,12 +64,78 @@ test "a mistyped tag is refused where it starts" {
 }
 
 test "a mistyped value is refused where it starts" {
-  value = each(`{`, `}`, `{}`, `{name`, `{first name}`, `{{name}}`, `{n, plural}`)
+  value = each(`{`, `}`, `{}`, `{name`, `{first name}`, `{{name}}`, `{, plural}`)
   expect tokenize("é {value}") fails Fault { problem: :malformed_value, offset: some(3) }
 }
 
-// A plain model of the syntax in NOTES.md. It cuts out what's between two signs and then judges it,
-// where the real reader scans forward. Each character of text is a token of its own.
+test "a plural's forms can be empty, or hold anything" {
+  expect outline(`a{n, plural, other {} =0 {<b>{v}</b>} one {it's '{k, plural, few {x}}'}}b`)
+    == "a[plural n[other:][=0:[open b][value v][close b]][one:it's '[plural k[few:x]]']]b"
+}
+
+test "spaces and invisible characters matter only inside a form" {
+  gap = each("", " ", "\r\n\t", "\u{a0}", "\u{200f}")
+  expect outline(`{~n~,~plural~,~=~1~{~a~}~other~{}~}`.replace("~", gap))
+    == "[plural n[=1:{gap}a{gap}][other:]]"
+  expect outline(`{n, plu~ral, =1~2 {} o~ne {}}`.replace("~", "\u{ad}")) == "[plural n[=12:][one:]]"
+}
+
+test "a # is the innermost plural's count, and is special only in a form" {
+  expect outline(`#\#{n, plural, one {a#\#\\#{k, plural, one {#}}#}}#\#`)
+    == `#\#[plural n[one:a[# n]#\[# n][plural k[one:[# k]]][# n]]]#\#`
+}
+
+test "a label's number can have leading zeros, and be of any size" {
+  expect outline(`{n, plural, =00 {} =010 {} =99999999999999999999 {}}`)
+    == "[plural n[=0:][=10:][=99999999999999999999:]]"
+}
+
+test "only a plural can come after a name and a comma" {
+  source = each(`{n, plural}`, `{n, select, a {b}}`, `{n, number}`, `{n, Plural, one {}}`, `{n,`)
+  expect tokenize("é {source}") fails Fault { problem: :malformed_plural, offset: some(3) }
+}
+
+test "anything but a form is refused where a label should be" {
+  rest = each(
+    "offset:1 one",
+    "One",
+    "1",
+    "=",
+    "=-1",
+    "=+1",
+    "=1.5",
+    "=1 2",
+    "=1a",
+    "=٣",
+    "one two",
+    ",",
+    "<b>",
+    "",
+  )
+  expect tokenize("\{n, plural, {rest}\{a}}") fails Fault {
+    problem: :malformed_form,
+    offset: some(12),
+  }
+}
+
+test "a label can be used once in each plural" {
+  expect tokenize(`{n, plural, =1 {} =01 {}}`) fails Fault {
+    problem: :form_given_twice("=1"),
+    offset: some(18),
+  }
+
+  expect outline(`{n, plural, one {{n, plural, one {} two {}}} two {}}`)
+    == "[plural n[one:[plural n[one:][two:]]][two:]]"
+}
+
+test "of the plurals still open at the end, the innermost is refused where it starts" {
+  expect tokenize(
+    `{n, plural, one {{k, plural,` + each("", " ", ` one {a`, ` one {a}`, ` one {a} `)
+  ) fails Fault { problem: :unclosed_plural("k"), offset: some(17) }
+}
+
+// A plain model of the syntax outside plurals. It cuts out what's between two signs and then judges
+// it, where the real reader scans forward. Each character of text is a token of its own.
 fn model_tokens(source: Str) -> List<Token> fails Fault {
   var tokens = List<Token>(), at = 0
   while source[at..].char_list() is [first, ..] {
@@ -118,7 +188,7 @@ fn expect_read_as_model(source: Str) {
   for token in tokenize(source) {
     match token {
       :text(text) => for c in text.chars { found.push(:text("{c}")) }
-      :tag(_) => found.push(token)
+      else => found.push(token)
     }
   }
 

@@ -106,6 +106,8 @@ pub spec fn shows_something(token: Token) -> Bool {
   match token {
     :text(text) => any c in text.chars { is_visible(c) }
     :tag(tag) => tag.form is :object | :value
+    :number(_) => true
+    else => false
   }
 }
 

@@ -1,0 +1,38 @@
+// What a translator is told of a plural that's badly written.
+
+import ./plural_helpers { verdict }
+
+test "what isn't supported says what to write instead" {
+  expect verdict(`é {name, select, other {a}}`)
+    == "en, line 1, column 3: "
+      + `expected {name} or {name, plural, one {…} other {…}}, or \{ for the brace itself`
+  expect verdict("\{n, plural,\n  offset:1 other \{a}}")
+    == `en, line 2, column 3: expected the plural's last }, or a label and then {…}. `
+      + "A label is zero, one, two, few, many, other, or = and a whole number"
+}
+
+test "a plural has to be closed" {
+  expect verdict(`é {n, plural, one {a} other {b}`)
+    == "en, line 1, column 3: the plural of 'n' is never closed"
+}
+
+test "a form that's given twice is a mistake of syntax" {
+  source = `<inbox>{n, plural, one {a} one {b} other {c}}</inbox>`
+  expect verdict(source.replace("inbox", each("inbox", "wrong")))
+    == "en, line 1, column 28: the form 'one' is given twice"
+}
+
+test "only a count can have a plural" {
+  expect verdict(`<inbox>{name, plural, one {a} other {b}}</inbox>`)
+    == `en, line 1, column 8: 'name' has to be written as {name}`
+  expect verdict(`{b, plural, one {#} other {#}}`)
+    == "en, line 1, column 1: 'b' has to be written as <b>…</b>"
+  expect verdict(`{m, plural, one {#} other {#}}`)
+    == "en, line 1, column 1: this sentence has no part named 'm'"
+}
+
+test "in a language with no rule, only a translation with a plural is rejected" {
+  expect verdict(`<inbox>{n, plural, one {# file} other {# files}}</inbox>`, "tr")
+    == "tr, line 1, column 8: no plural rule is known for 'tr'"
+  expect verdict(`<inbox>{n} dosya</inbox>`, "tr") == "accepted"
+}
