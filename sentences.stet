@@ -5,7 +5,9 @@ pub module
 
 import scan
 import ./src/checks { Rule, Rules, check_tokens }
+import ./src/languages { PluralRules, plural_rule }
 import ./src/output { assemble }
+import ./src/plurals { has_plural, reading_for }
 import ./src/problem { Fault }
 import ./src/reasons
 import ./src/syntax { Token, is_name, tokenize }
@@ -14,6 +16,8 @@ import ./src/validity
 pub type Occurs = checks.Occurs
 pub type Kind = problem.Kind
 pub type Problem = problem.Problem
+pub type Category = languages.Category
+pub type PluralRule = languages.PluralRule
 
 // Something that a translation can place by its name. Element is any type of yours, usually a
 // variant with a case for each link, style and widget.
@@ -74,6 +78,7 @@ pub fn count<Element: Owned>(name: Str) -> Part<Element> {
 pub type Declaration<Element: Owned> {
   internal readonly rules: Frozen<Rules>,
   internal readonly elements: Frozen<Map<Text, Element>>,
+  internal readonly plural_rules: Frozen<PluralRules>,
 }
   claim has_own_elements(@rules.value, @elements.value)
 
@@ -123,8 +128,11 @@ spec fn has_own_elements<Element: Owned>(rules: Rules, elements: Map<Text, Eleme
   }
 }
 
-pub fn Declaration.new(take parts: List<Part<Element>>) -> Declaration<Element>
-    fails DeclarationError {
+// `plural_rules` has any rules of your own, by language. They win over the built-in ones.
+pub fn Declaration.new(
+  take parts: List<Part<Element>>,
+  take plural_rules: Map<Text, PluralRule> = Map(),
+) -> Declaration<Element> fails DeclarationError {
   claim succeeds == is_well_formed(old parts)
   claim if fails error { is_true_of_parts(error, old parts) }
 
@@ -171,7 +179,11 @@ pub fn Declaration.new(take parts: List<Part<Element>>) -> Declaration<Element>
     }
   }
 
-  Declaration { rules: Frozen.of(rules), elements: Frozen.of(elements) }
+  Declaration {
+    rules: Frozen.of(rules),
+    elements: Frozen.of(elements),
+    plural_rules: Frozen.of(plural_rules),
+  }
 }
 
 // A translation that has passed its check, and can be rendered any number of times.
@@ -192,8 +204,8 @@ pub Rejection is Shown {
   }
 }
 
-// Checks one translation, and fails with the first problem that it finds. The language is only a
-// label for the result.
+// Checks one translation, and fails with the first problem that it finds. The language decides
+// which forms its plurals need, and which of them is shown for a number.
 pub fn Declaration.check(self, language: Str, source: Str) -> Sentence<Element> fails Rejection {
   claim terminates
   claim never panics
@@ -211,7 +223,7 @@ pub fn Declaration.check(self, language: Str, source: Str) -> Sentence<Element> 
 
   claim if fails rejection { rejection.language == language }
 
-  tokens = checked_tokens(source, @rules.value, language) catch fault {
+  tokens = checked_tokens(source, @rules.value, language, @plural_rules.value) catch fault {
     position = fault.offset.map(offset => scan.position(source, offset))
     fail Rejection { language, problem: fault.problem, position }
   }
@@ -229,9 +241,10 @@ spec fn is_true_of(rejection: Rejection, source: Str, tokens: [Token], rules: Ru
   }
 }
 
-fn checked_tokens(source: Str, rules: Rules, language: Str) -> List<Token> fails Fault {
+fn checked_tokens(source: Str, rules: Rules, language: Str, own: PluralRules) -> List<Token>
+    fails Fault {
   tokens = tokenize(source)
-  check_tokens(tokens, rules, language)
+  check_tokens(tokens, rules, language, own)
   tokens
 }
 
@@ -299,7 +312,15 @@ pub fn Sentence.render<Element: Owned, Output: Owned, E>(
   counts: [Count] = [],
 ) -> List<Output> fails ValueError | E {
   given = arguments(values, counts, @declaration.rules.value)
-  assemble(@tokens, @declaration.elements.value, given.texts, text, element)
+  picked: List<Token>? = if has_plural(@tokens) { @reading(given.numbers) } else { none }
+  tokens = if picked is some(reading) { reading[..] } else { @tokens[..] }
+  assemble(tokens, @declaration.elements.value, given.texts, text, element)
+}
+
+fn Sentence.reading(self, numbers: Map<Text, Int>) -> List<Token> {
+  rule = plural_rule(@language, @declaration.plural_rules.value)
+    else panic("a checked plural's language has a rule")
+  reading_for(@tokens, rule, numbers)
 }
 
 // The text of each value and count, and the number of each count.

@@ -1,6 +1,8 @@
 // Decides whether a translation's tokens keep the rules that the programmer declared.
 
 import unicode
+import ./languages { PluralRules }
+import ./plurals { check_forms }
 import ./problem { Fault, Kind }
 import ./reasons
 import ./syntax { Form, Tag, Token }
@@ -26,12 +28,12 @@ table suits(form: Form, kind: Kind) -> Bool {
   _               | _                => false
 }
 
-pub fn check_tokens(tokens: [Token], rules: Rules, language: Str) fails Fault {
+pub fn check_tokens(tokens: [Token], rules: Rules, language: Str, own: PluralRules) fails Fault {
   claim succeeds == validity.keeps_rules(tokens, rules)
   claim if fails fault { reasons.is_true(fault, tokens, rules) }
 
   check_names(tokens, rules)
-  check_forms(tokens, language)
+  check_forms(tokens, language, own)
   check_pairs(tokens)
   check_content(tokens, rules)
   check_counts(tokens, rules)
@@ -53,12 +55,6 @@ fn check_names(tokens: [Token], rules: Rules) fails Fault {
       rule = rules.get(name) else fail count.fault(:undeclared(name))
       if rule.kind is not :count { fail count.fault(:wrong_form(name, rule.kind)) }
     }
-  }
-}
-
-fn check_forms(tokens: [Token], language: Str) fails Fault {
-  for token in tokens {
-    if token is :plural(count) { fail count.fault(:no_plural_rule(language)) }
   }
 }
 

@@ -2,3 +2,57 @@
 
 // The labels that a language can pick. A missing one is reported in this order.
 pub type Category = zero | one | two | few | many | other
+
+// The forms that a language's plurals need besides `other`, and a function that picks the form for
+// a number, which is never negative.
+pub data PluralRule { forms: List<Category>, pick: fn(Int) -> Category }
+
+// The programmer's own rules, by the names of their languages.
+pub type PluralRules = Map<Text, PluralRule>
+
+pub fn plural_rule(language: Str, own: PluralRules) -> PluralRule? {
+  (base, _) = language.cut('-')
+  if (own.get(language) else own.get(base)) is some(rule) { return rule }
+  match base {
+    "ja" | "ko" | "zh" => PluralRule { forms: [], pick: japanese }
+    "de" | "en" | "es" | "it" | "nl" => PluralRule { forms: [:one], pick: english }
+    "fr" => PluralRule { forms: [:one], pick: french }
+    "ru" | "uk" => PluralRule { forms: [:one, :few, :many], pick: russian }
+    "pl" => PluralRule { forms: [:one, :few, :many], pick: polish }
+    "ar" => PluralRule { forms: [:zero, :one, :two, :few, :many], pick: arabic }
+    else => none
+  }
+}
+
+fn japanese(_number: Int) -> Category { :other }
+
+fn english(number: Int) -> Category {
+  if number == 1 { :one } else { :other }
+}
+
+fn french(number: Int) -> Category {
+  if number is 0 | 1 { :one } else { :other }
+}
+
+fn russian(number: Int) -> Category {
+  if number % 10 == 1 and number % 100 != 11 { :one } else { few_or_many(number) }
+}
+
+fn polish(number: Int) -> Category {
+  if number == 1 { :one } else { few_or_many(number) }
+}
+
+fn few_or_many(number: Int) -> Category {
+  if number % 10 is 2..=4 and number % 100 is not 12..=14 { :few } else { :many }
+}
+
+fn arabic(number: Int) -> Category {
+  match (number, number % 100) {
+    (0, _) => :zero
+    (1, _) => :one
+    (2, _) => :two
+    (_, 3..=10) => :few
+    (_, 11..=99) => :many
+    else => :other
+  }
+}

@@ -1,5 +1,7 @@
 // What can be wrong with a translation, in words that can be passed on to its translator.
 
+import ./languages { Category }
+
 // What a declared name stands for, which decides how a translation has to write it.
 pub type Kind = wrapper | object | value | count
 
@@ -14,7 +16,8 @@ pub type Problem =
   | undeclared(Text)
   | wrong_form(Text, Kind)
   | no_plural_rule(Text)  // A language.
-  | never_closed(Text)    // It's still open when a wrapper around it closes.
+  | needs_form(Text, Category)
+  | never_closed(Text)  // It's still open when a wrapper around it closes.
   | open_at_end(Text)
   | never_opened(Text)
   | blank
@@ -41,6 +44,7 @@ pub Problem is Shown {
       :undeclared(name) => "this sentence has no part named '{name}'"
       :wrong_form(name, kind) => "'{name}' has to be written as {written(name, kind)}"
       :no_plural_rule(language) => "no plural rule is known for '{language}'"
+      :needs_form(name, form) => "the plural of '{name}' needs the form '{form.name}'"
       :never_closed(name) => "expected </{name}>"
       :open_at_end(name) => "<{name}> is never closed"
       :never_opened(name) => "</{name}> has no open <{name}> to close"

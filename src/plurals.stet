@@ -1,0 +1,70 @@
+// Checks that each plural has the forms that its language needs, and picks the one for a number.
+
+import ./languages { Category, PluralRule, PluralRules, plural_rule }
+import ./problem { Fault }
+import ./syntax { Token }
+
+// Each form's label, with the index of its plural's token.
+type Labels = Set<(Size, Text)>
+
+fn labels_in(tokens: [Token]) -> Labels {
+  var labels: Labels = Set()
+  for token in tokens {
+    if token is :form(form) { labels.add((form.plural, form.label)) }
+  }
+
+  labels
+}
+
+pub fn has_plural(tokens: [Token]) -> Bool { tokens.any(token => token is :plural(_)) }
+
+pub fn check_forms(tokens: [Token], language: Str, own: PluralRules) fails Fault {
+  if not has_plural(tokens) { return }
+  known = plural_rule(language, own)
+  labels = labels_in(tokens)
+  for at, token in tokens {
+    :plural(count) = token else continue
+    rule = known else fail count.fault(:no_plural_rule(language))
+    for form in Category.all {
+      if (form is :other or rule.forms.has(form)) and not labels.has((at, form.name)) {
+        fail count.fault(:needs_form(count.name.value, form))
+      }
+    }
+  }
+}
+
+// Returns the tokens with each plural replaced by the form for its number.
+//
+// It goes backward, since the end of a form leads to its start, and a form to its plural's start.
+pub fn reading_for(tokens: [Token], rule: PluralRule, numbers: Map<Text, Int>) -> List<Token> {
+  labels = labels_in(tokens)
+  var reading = List<Token>(), at = tokens.size
+  while at > 0 {
+    at -= 1
+    match tokens[at] {
+      :text(_) | :tag(_) | :number(_) => reading.push(tokens[at])
+      :form_end(start) => if not is_picked(tokens, start, labels, rule, numbers) { at = start }
+      :form(form) => at = form.plural
+      :plural(_) | :plural_end(_) => {}
+    }
+  }
+
+  reading.reverse()
+  reading
+}
+
+fn is_picked(
+  tokens: [Token],
+  start: Size,
+  labels: Labels,
+  rule: PluralRule,
+  numbers: Map<Text, Int>,
+) -> Bool {
+  :form(form) = tokens[start] else panic("a form's end leads to its start")
+  :plural(count) = tokens[form.plural] else panic("a form leads to its plural")
+  number = numbers.get(count.name.value) else panic("each declared count has a number")
+  exact = "={number}"
+  if labels.has((form.plural, exact)) { return form.label == exact }
+  usual = rule.pick(number).name
+  form.label == if labels.has((form.plural, usual)) { usual } else { "other" }
+}
