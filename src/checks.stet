@@ -5,7 +5,7 @@ import ./languages { PluralRules }
 import ./plurals { check_forms }
 import ./problem { Fault, Kind }
 import ./reasons
-import ./syntax { Form, Tag, Token }
+import ./syntax { Form, Tag, Token, end_block }
 import ./validity
 
 // How many times a translation may use a part.
@@ -64,15 +64,26 @@ fn check_pairs(tokens: [Token]) fails Fault {
     every rules: Rules { reasons.is_true(fault, tokens, rules) }
   }
 
-  var open = List<Tag>()
+  // `outside` has, for each plural and form that's open, how many wrappers are around it.
+  var open = List<Tag>(), outside = List<Int>()
   for at, token in tokens {
     invariant validity.open_after(tokens[..at]) == open.map(opening => opening.name)
     invariant validity.lists_open_tags(tokens[..at], open)
+
+    if token is :plural(_) | :form(_) { outside.push(open.size) }
+    if token is :form_end(_) | :plural_end(_) and end_block(edit outside) < open.size {
+      unclosed = open[open.size - 1]
+      fail unclosed.fault(:crosses_form(unclosed.name))
+    }
 
     :tag(tag) = token else continue
     if tag.form is :open { open.push(tag) }
     if tag.form is :close {
       proof validity.mismatch_is_final(tokens, at + 1)
+      if outside.last() == open.size and open.any(outer => outer.name == tag.name) {
+        fail tag.fault(:crosses_form(tag.name))
+      }
+
       innermost = open.pop() else fail tag.fault(:never_opened(tag.name))
       if innermost.name == tag.name { continue }
       if open.any(outer => outer.name == tag.name) { fail tag.fault(:never_closed(innermost.name)) }

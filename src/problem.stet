@@ -20,6 +20,7 @@ pub type Problem =
   | never_closed(Text)  // It's still open when a wrapper around it closes.
   | open_at_end(Text)
   | never_opened(Text)
+  | crosses_form(Text)
   | blank
   | empty(Text)
   | wordless(Text)
@@ -48,6 +49,7 @@ pub Problem is Shown {
       :never_closed(name) => "expected </{name}>"
       :open_at_end(name) => "<{name}> is never closed"
       :never_opened(name) => "</{name}> has no open <{name}> to close"
+      :crosses_form(name) => "<{name}> has to open and close in the same form"
       :blank => "the translation is blank"
       :empty(name) => "<{name}> is required, but has nothing visible inside it"
       :wordless(name) => "<{name}> needs words of its own inside it"

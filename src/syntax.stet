@@ -41,6 +41,11 @@ pub fn CountUse.fault(self, take problem: Problem) -> Fault { Fault { problem, o
 
 pub fn PluralForm.fault(self, take problem: Problem) -> Fault { Fault { problem, offset: @offset } }
 
+// Takes back what was saved when the plural or form that's now ending began.
+pub fn end_block<T: Owned>(edit saved: List<T>) -> T {
+  saved.pop() else panic("a plural or a form starts before it ends")
+}
+
 pub fn is_name(name: Str) -> Bool {
   name.chars.first() is some(first) and can_start_name(first) and name.chars.all(is_name_char)
 }

@@ -36,3 +36,44 @@ test "in a language with no rule, only a translation with a plural is rejected" 
     == "tr, line 1, column 8: no plural rule is known for 'tr'"
   expect verdict(`<inbox>{n} dosya</inbox>`, "tr") == "accepted"
 }
+
+test "a wrapper can't cross a form's edge" {
+  reason = "<inbox> has to open and close in the same form"
+  expect verdict(`{n, plural, one {<inbox>a} other {<inbox>b}}</inbox>`)
+    == "en, line 1, column 18: {reason}"
+  expect verdict(`<inbox>{n, plural, one {a</inbox>} other {b</inbox>}}`)
+    == "en, line 1, column 26: {reason}"
+  expect verdict(`{n, plural, one {<inbox>a} other {b</inbox>}}`)
+    == "en, line 1, column 18: {reason}"
+  expect verdict(`{n, plural, other {<inbox>{k, plural, other {a</inbox>}}}}`, "ja")
+    == "ja, line 1, column 47: {reason}"
+}
+
+test "the innermost wrapper that's open at a form's end is reported" {
+  expect verdict(`{n, plural, one {<inbox><b>a} other {}}`)
+    == "en, line 1, column 25: <b> has to open and close in the same form"
+}
+
+test "a translator isn't told to close a wrapper from outside the form" {
+  expect verdict(`<inbox><b>{n, plural, one {a</inbox>} other {}}`)
+    == "en, line 1, column 29: <inbox> has to open and close in the same form"
+}
+
+test "other bad pairing in a form has its usual reason" {
+  expect verdict(`<inbox>{n, plural, one {a</b>} other {}}</inbox>`)
+    == "en, line 1, column 26: </b> has no open <b> to close"
+  expect verdict(
+    each(
+      `{n, plural, one {<inbox><b>a</inbox>} other {}}`,
+      `<inbox>{n, plural, one {<b>a</inbox>} other {}}`,
+    )
+  ) == "en, line 1, column 29: expected </b>"
+}
+
+test "a missing rule or form comes after names and before pairing" {
+  source = `</b>{n, plural, }`
+  expect verdict(source) == "en, line 1, column 5: the plural of 'n' needs the form 'one'"
+  expect verdict(source, "tr") == "tr, line 1, column 5: no plural rule is known for 'tr'"
+  expect verdict("{source}<ad/>", each("en", "tr"))
+    .ends_with("this sentence has no part named 'ad'")
+}
