@@ -3,9 +3,10 @@
 import unicode
 import ./languages { PluralRules }
 import ./plurals { check_forms }
+import ./presence { presence_of_content }
 import ./problem { Fault, Kind }
 import ./reasons
-import ./syntax { Form, Tag, Token, end_block }
+import ./syntax { Form, Tag, Token, end_block, is_first_form }
 import ./validity
 
 // How many times a translation may use a part.
@@ -103,10 +104,16 @@ fn check_content(tokens: [Token], rules: Rules) fails Fault {
       and validity.has_needed_words(tokens, rules))
   claim if fails fault { reasons.is_true(fault, tokens, rules) }
 
-  if not tokens.any(is_content) { fail Fault { problem: :blank } }
+  match presence_of_content(tokens) {
+    :absent => fail Fault { problem: :blank }
+    :sometimes(_) => fail Fault { problem: :sometimes_blank }
+    :always => {}
+  }
 
-  // This many of the innermost open wrappers have had no content yet, and this many no words.
-  var unfilled = 0, wordless = 0
+  // This many of the innermost open wrappers have had no content yet, and this many no words, each
+  // on the reading where it's the most. `saved` has both for the start of each open plural and
+  // form.
+  var unfilled = 0, wordless = 0, saved = List<(Int, Int)>()
   for at, token in tokens {
     invariant validity.counts_unfilled(tokens[..at], unfilled, rules)
     invariant validity.counts_wordless(tokens[..at], wordless)
@@ -117,6 +124,19 @@ fn check_content(tokens: [Token], rules: Rules) fails Fault {
 
     proof validity.mismatch_is_final(tokens, at + 1)
     proof validity.unfilled_after_next(tokens, at)
+    if token is :plural(_) | :form(_) { saved.push((unfilled, wordless)) }
+    if token is :plural_end(_) { _ = end_block(edit saved) }
+
+    // A form follows what came before its plural, and not the form before it.
+    if token is :form(_) { (unfilled, wordless) = saved[saved.size - 2] }
+    if token is :form_end(start) {
+      (earlier_unfilled, earlier_wordless) = end_block(edit saved)
+      if not is_first_form(tokens, start) {
+        unfilled = max(unfilled, earlier_unfilled)
+        wordless = max(wordless, earlier_wordless)
+      }
+    }
+
     if is_content(token) { unfilled = 0 }
     if wordless > 0 and has_words(token) { wordless = 0 }
     :tag(tag) = token else continue
@@ -137,7 +157,7 @@ fn check_content(tokens: [Token], rules: Rules) fails Fault {
   }
 }
 
-fn is_content(token: Token) -> Bool {
+pub fn is_content(token: Token) -> Bool {
   claim result == validity.shows_something(token)
 
   match token {

@@ -2,7 +2,7 @@
 
 import ./languages { Category, PluralRule, PluralRules, plural_rule }
 import ./problem { Fault }
-import ./syntax { Token }
+import ./syntax { Token, form_at }
 
 // Each form's label, with the index of its plural's token.
 type Labels = Set<(Size, Text)>
@@ -60,7 +60,7 @@ fn is_picked(
   rule: PluralRule,
   numbers: Map<Text, Int>,
 ) -> Bool {
-  :form(form) = tokens[start] else panic("a form's end leads to its start")
+  form = form_at(tokens, start)
   :plural(count) = tokens[form.plural] else panic("a form leads to its plural")
   number = numbers.get(count.name.value) else panic("each declared count has a number")
   exact = "={number}"

@@ -22,6 +22,7 @@ pub type Problem =
   | never_opened(Text)
   | crosses_form(Text)
   | blank
+  | sometimes_blank
   | empty(Text)
   | wordless(Text)
   | missing(Text, Kind)
@@ -51,6 +52,7 @@ pub Problem is Shown {
       :never_opened(name) => "</{name}> has no open <{name}> to close"
       :crosses_form(name) => "<{name}> has to open and close in the same form"
       :blank => "the translation is blank"
+      :sometimes_blank => "the translation is blank in some of its forms"
       :empty(name) => "<{name}> is required, but has nothing visible inside it"
       :wordless(name) => "<{name}> needs words of its own inside it"
       :missing(name, kind) => "{written(name, kind)} is required, but is missing"

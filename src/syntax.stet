@@ -41,6 +41,13 @@ pub fn CountUse.fault(self, take problem: Problem) -> Fault { Fault { problem, o
 
 pub fn PluralForm.fault(self, take problem: Problem) -> Fault { Fault { problem, offset: @offset } }
 
+pub fn form_at(tokens: [Token], at: Int) -> read PluralForm {
+  :form(form) = tokens[at] else panic("a form starts here")
+  form
+}
+
+pub fn is_first_form(tokens: [Token], at: Int) -> Bool { form_at(tokens, at).plural + 1 == at }
+
 // Takes back what was saved when the plural or form that's now ending began.
 pub fn end_block<T: Owned>(edit saved: List<T>) -> T {
   saved.pop() else panic("a plural or a form starts before it ends")

@@ -1,0 +1,51 @@
+// Finds what a translation's readings have in them. There can be far too many readings to try each,
+// so every function here passes over the tokens once.
+
+import ./checks { is_content }
+import ./syntax { Token, end_block, form_at, is_first_form }
+
+// How many readings have something. If only some do, this has the index of the form to blame.
+pub type Presence = absent | sometimes(Int) | always
+
+table one_after_another(first: Presence, second: Presence) -> Presence {
+  :absent | _       => second
+  _       | :always => :always
+  _       | _       => first
+}
+
+// Adds a form to the earlier ones of its plural.
+table one_or_other(
+  earlier: Presence,
+  latest: Presence,
+  first_form: Int,
+  latest_form: Int,
+) -> Presence {
+  :absent       | :absent | _ | _ => :absent
+  :absent       | _       | _ | _ => :sometimes(first_form)
+  :sometimes(_) | _       | _ | _ => earlier
+  :always       | :absent | _ | _ => :sometimes(latest_form)
+  :always       | _       | _ | _ => latest
+}
+
+pub fn presence_of_content(tokens: [Token]) -> Presence {
+  // `current` is about the innermost open plural or form so far, and `outer` has the same for each
+  // level around it.
+  var current = Presence.absent, outer = List<Presence>()
+  for token in tokens {
+    match token {
+      :text(_) | :tag(_) | :number(_) => {
+        if current is not :always and is_content(token) { current = :always }
+      }
+      :plural(_) | :form(_) => outer.push(replace(edit current, :absent))
+      :form_end(start) => {
+        earlier = end_block(edit outer)
+        if not is_first_form(tokens, start) {
+          current = one_or_other(earlier, current, form_at(tokens, start).plural + 1, start)
+        }
+      }
+      :plural_end(_) => current = one_after_another(end_block(edit outer), current)
+    }
+  }
+
+  current
+}
