@@ -3,10 +3,10 @@
 import unicode
 import ./languages { PluralRules }
 import ./plurals { check_forms }
-import ./presence { presence_of_content }
+import ./presence { always_used, presence_of }
 import ./problem { Fault, Kind }
 import ./reasons
-import ./syntax { Form, Tag, Token, end_block, is_first_form }
+import ./syntax { Form, Tag, Token, end_block, form_at, is_first_form }
 import ./validity
 
 // How many times a translation may use a part.
@@ -37,7 +37,8 @@ pub fn check_tokens(tokens: [Token], rules: Rules, language: Str, own: PluralRul
   check_forms(tokens, language, own)
   check_pairs(tokens)
   check_content(tokens, rules)
-  check_counts(tokens, rules)
+  check_repeats(tokens, rules)
+  check_required(tokens, rules)
   check_nesting(tokens, rules)
 }
 
@@ -104,7 +105,7 @@ fn check_content(tokens: [Token], rules: Rules) fails Fault {
       and validity.has_needed_words(tokens, rules))
   claim if fails fault { reasons.is_true(fault, tokens, rules) }
 
-  match presence_of_content(tokens) {
+  match presence_of(:content, tokens) {
     :absent => fail Fault { problem: :blank }
     :sometimes(_) => fail Fault { problem: :sometimes_blank }
     :always => {}
@@ -191,31 +192,46 @@ pub fn is_visible(c: Char) -> Bool {
     or unicode.category(c) is :control | :format | :nonspacing_mark | :enclosing_mark)
 }
 
-fn check_counts(tokens: [Token], rules: Rules) fails Fault {
-  claim succeeds
-    == (validity.has_all_required(tokens, rules) and validity.repeats_as_allowed(tokens, rules))
+fn check_repeats(tokens: [Token], rules: Rules) fails Fault {
+  claim succeeds == validity.repeats_as_allowed(tokens, rules)
   claim if fails fault { reasons.is_true(fault, tokens, rules) }
 
-  var used = Set<Text>()
+  // If no reading has two of a part's uses so far, a new use can share one with an older use only
+  // if it shares one with the latest. These are indexes of tokens.
+  var latest_uses = Map<Text, Int>(), open = List<Int>()
   for at, token in tokens {
-    invariant every name: Text {
-      used.has(name) == (validity.use_count(tokens[..at], name) > 0)
-    }
-
-    invariant validity.repeats_as_allowed(tokens[..at], rules)
-
+    if token is :plural(_) | :form(_) { open.push(at) }
+    if token is :form_end(_) | :plural_end(_) { _ = end_block(edit open) }
     :tag(tag) = token else continue
-    if tag.form is :close { continue }
-    if used.has(tag.name) and not rule_for(rules, tag.name).occurs.may_repeat {
+    if tag.form is :close or rule_for(rules, tag.name).occurs.may_repeat { continue }
+    if latest_uses.get(tag.name) is some(latest) and not is_in_other_form(latest, open, tokens) {
       fail tag.fault(:repeated(tag.name))
     }
 
-    used.add(tag.name)
+    latest_uses[tag.name] = at
   }
+}
 
+// Whether an earlier token is in one of the open plurals, but not in the form of it that's open.
+fn is_in_other_form(earlier: Int, open: [Int], tokens: [Token]) -> Bool {
+  around = open.partition_point(start => start < earlier)
+  around > 0 and tokens[open[around - 1]] is :plural(_)
+}
+
+fn check_required(tokens: [Token], rules: Rules) fails Fault {
+  claim succeeds == validity.has_all_required(tokens, rules)
+  claim if fails fault { reasons.is_true(fault, tokens, rules) }
+
+  used = always_used(tokens)
   for name, rule in rules {
-    if rule.occurs.is_required and not used.has(name) {
-      fail Fault { problem: :missing(name, rule.kind) }
+    if not rule.occurs.is_required or used.has(name) { continue }
+    match presence_of(:part(name), tokens) {
+      :absent => fail Fault { problem: :missing(name, rule.kind) }
+      :sometimes(start) => {
+        form = form_at(tokens, start)
+        fail form.fault(:missing_from_form(name, rule.kind, form.label))
+      }
+      :always => panic("a part that every reading has is always used")
     }
   }
 }

@@ -4,6 +4,16 @@
 import ./checks { is_content }
 import ./syntax { Token, end_block, form_at, is_first_form }
 
+// Anything that a reader can see, or a use of the part that has this name.
+pub type Sought = content | part(Text)
+
+fn is_sought(token: Token, sought: Sought) -> Bool {
+  match sought {
+    :content => is_content(token)
+    :part(name) => token is :tag(tag) and tag.form is not :close and tag.name == name
+  }
+}
+
 // How many readings have something. If only some do, this has the index of the form to blame.
 pub type Presence = absent | sometimes(Int) | always
 
@@ -27,14 +37,14 @@ table one_or_other(
   :always       | _       | _ | _ => latest
 }
 
-pub fn presence_of_content(tokens: [Token]) -> Presence {
+pub fn presence_of(sought: Sought, tokens: [Token]) -> Presence {
   // `current` is about the innermost open plural or form so far, and `outer` has the same for each
   // level around it.
   var current = Presence.absent, outer = List<Presence>()
   for token in tokens {
     match token {
       :text(_) | :tag(_) | :number(_) => {
-        if current is not :always and is_content(token) { current = :always }
+        if current is not :always and is_sought(token, sought) { current = :always }
       }
       :plural(_) | :form(_) => outer.push(replace(edit current, :absent))
       :form_end(start) => {
@@ -48,4 +58,31 @@ pub fn presence_of_content(tokens: [Token]) -> Presence {
   }
 
   current
+}
+
+// Returns the names of the parts that every reading has. Asking `presence_of` about each would take
+// a pass for every name.
+pub fn always_used(tokens: [Token]) -> Set<Text> {
+  var current = Set<Text>(), outer = List<Set<Text>>()
+  for token in tokens {
+    match token {
+      :text(_) | :number(_) => {}
+      :tag(tag) => if tag.form is not :close { current.add(tag.name) }
+      :plural(_) | :form(_) => outer.push(replace(edit current, Set()))
+      :form_end(start) => {
+        earlier = end_block(edit outer)
+        if not is_first_form(tokens, start) { current = current.intersection(earlier) }
+      }
+      :plural_end(_) => current = union(end_block(edit outer), current)
+    }
+  }
+
+  current
+}
+
+// The smaller goes into the larger, or names would be copied again at each level of deep plurals.
+fn union(take first: Set<Text>, take second: Set<Text>) -> Set<Text> {
+  if first.size < second.size { swap(edit first, edit second) }
+  first.add_all(second)
+  first
 }

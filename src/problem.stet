@@ -26,6 +26,7 @@ pub type Problem =
   | empty(Text)
   | wordless(Text)
   | missing(Text, Kind)
+  | missing_from_form(Text, Kind, Text)  // The form's label comes last.
   | repeated(Text)
   | not_allowed_inside(Text, Text)  // The inner part comes first.
 
@@ -56,6 +57,8 @@ pub Problem is Shown {
       :empty(name) => "<{name}> is required, but has nothing visible inside it"
       :wordless(name) => "<{name}> needs words of its own inside it"
       :missing(name, kind) => "{written(name, kind)} is required, but is missing"
+      :missing_from_form(name, kind, label) =>
+        "{written(name, kind)} is required, but is missing from the form '{label}'"
       :repeated(name) => "'{name}' may only be used once"
       :not_allowed_inside(inner, outer) => "'{inner}' can't go inside <{outer}>"
     }

@@ -1,6 +1,7 @@
 // Every reading of a translation has to keep the rules.
 
-import sentences { count, wrapper }
+import sentences { Part, count, object, value, wrapper }
+import ./helpers { Element }
 import ./plural_helpers { inbox_parts, verdict }
 
 test "a wrapper that needs words needs them in every form, and a count isn't words" {
@@ -46,4 +47,61 @@ test "a translation is blank in some of its forms, unless it's blank in all" {
 test "a blank reading comes before an empty wrapper" {
   expect verdict(`<inbox></inbox>{n, plural, one {a} other {}}`)
     == "en: the translation is blank in some of its forms"
+}
+
+test "a part that occurs once can be in each form of one plural" {
+  expect verdict(`{n, plural, one {<inbox>a</inbox>} other {<inbox>b</inbox>}}`) == "accepted"
+}
+
+test "a required part that a form lacks is reported at its label" {
+  source =
+    `{n, plural, =0 {No messages} one {<inbox>A message</inbox>} other {<inbox># messages</inbox>}}`
+  expect verdict(source)
+    == "en, line 1, column 13: <inbox>…</inbox> is required, but is missing from the form '=0'"
+  expect verdict(source, parts: inbox_parts(:at_most_once)) == "accepted"
+}
+
+test "one that every form lacks is just missing" {
+  expect verdict(`{n, plural, one {a} other {b}}`)
+    == "en: <inbox>…</inbox> is required, but is missing"
+}
+
+const two_required: List<Part<Element>> = [
+  count("n"),
+  value("v"),
+  object("i", :icon, occurs: :at_least_once),
+]
+
+test "the label is that of a form that has the part nowhere in it" {
+  expect verdict(
+    `{n, plural, one {{n, plural, one {{v}} other {a}}} other {b}}`,
+    parts: two_required,
+  ) == `en, line 1, column 40: {v} is required, but is missing from the form 'other'`
+}
+
+test "a form isn't blamed if all of its readings have the part, or none of its plural's forms does" {
+  expect verdict(
+    `{n, plural, one {{n, plural, one {} other {{v}}}{v}} other {b}}`,
+    parts: two_required,
+  ) == `en, line 1, column 54: {v} is required, but is missing from the form 'other'`
+  expect verdict(
+    `{n, plural, one {a} other {b}}{n, plural, one {} other {{v}}}`,
+    parts: two_required,
+  ) == `en, line 1, column 43: {v} is required, but is missing from the form 'one'`
+}
+
+test "missing parts are reported in the order that they were declared, however they're missing" {
+  expect verdict(`{n, plural, one {a} other {<i/>}}`, parts: two_required)
+    == `en: {v} is required, but is missing`
+}
+
+test "a repeat is reported at the second use on a reading" {
+  expect verdict(
+    `{n, plural, one {<inbox>a</inbox>} other {b}} {k, plural, one {c} other {<inbox>d</inbox>}}`
+  ) == "en, line 1, column 74: 'inbox' may only be used once"
+}
+
+test "a plural can't carry a part into a wrapper that may not hold it" {
+  expect verdict(`<inbox>{n, plural, one {a} other {<b>c</b>}}</inbox>`)
+    == "en, line 1, column 35: 'b' can't go inside <inbox>"
 }
