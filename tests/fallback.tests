@@ -1,4 +1,6 @@
-import sentences { Declaration, NoUsableTranslation, Rejection, Sentence, object, wrapper }
+import sentences {
+  Count, Declaration, NoUsableTranslation, Rejection, Sentence, count, object, wrapper,
+}
 import ./helpers { Element, tree }
 
 const catalog: Map<Text, Text> = Map.of_pairs([
@@ -96,13 +98,19 @@ test "a lookup that fails isn't taken for a missing translation" {
   ) fails CatalogDown {}
 }
 
-// Each entry stands for a language. There's one for every kind of problem.
+// Each entry stands for a language. There's one for every kind of problem that needs no plural
+// rule.
 table Entry          | source: Str?               | is_usable: Bool {
   absent             | none                       | false
   good               | "<terms>good</terms>"      | true
   fine               | "<terms>fine</terms>"      | true
   malformed_tag      | "<terms"                   | false
   malformed_value    | `{`                        | false
+  malformed_plural   | `{n, select,`              | false
+  malformed_form     | `{n, plural, a`            | false
+  unclosed_plural    | `{n, plural,`              | false
+  form_given_twice   | `{n, plural, =0 {} =0 {}}` | false
+  no_plural_rule     | `{n, plural, other {}}`    | false
   undeclared         | "<ad/>"                    | false
   wrong_form         | "<terms/>"                 | false
   never_closed       | "<terms><b>a</terms>"      | false
@@ -121,6 +129,7 @@ fn expect_every_rejection_reported(entries: [Entry]) {
     wrapper("terms", :link("/terms"), needs_words: true),
     wrapper("b", :bold, occurs: :any_number),
     object("i", :icon, occurs: :at_most_once),
+    count("n"),
   ])
 
   winner = entries.find_where(entry => entry.is_usable)
@@ -150,7 +159,8 @@ fn expect_every_rejection_reported(entries: [Entry]) {
 
   expect reports == expected
   expect winner is some(at) and sentence.language == languages[at]
-  expect tree(sentence) == [:element(:link("/terms"), [:text(sentence.language)])]
+  expect tree(sentence, counts: [Count { name: "n", number: 0 }])
+    == [:element(:link("/terms"), [:text(sentence.language)])]
 }
 
 test "every kind of problem is reported, whether or not a later language is usable" {

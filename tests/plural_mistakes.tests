@@ -1,5 +1,6 @@
 // What a translator is told of a plural that's badly written.
 
+import sentences { value }
 import ./plural_helpers { verdict }
 
 test "what isn't supported says what to write instead" {
@@ -76,4 +77,11 @@ test "a missing rule or form comes after names and before pairing" {
   expect verdict(source, "tr") == "tr, line 1, column 5: no plural rule is known for 'tr'"
   expect verdict("{source}<ad/>", each("en", "tr"))
     .ends_with("this sentence has no part named 'ad'")
+}
+
+test "with no count declared, a plural is still rejected" {
+  source = `{n, plural, one {a} other {b}}`
+  expect verdict(source, parts: []) == "en, line 1, column 1: this sentence has no part named 'n'"
+  expect verdict(source, parts: [value("n", occurs: :any_number)])
+    == `en, line 1, column 1: 'n' has to be written as {n}`
 }

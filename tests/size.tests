@@ -1,8 +1,9 @@
 // The proofs say that every call ends, but not how soon. These would run out of time if the work
 // grew with the square of a translation's size.
 
-import sentences { Declaration, Part, object, value, wrapper }
+import sentences { Declaration, Part, count, object, value, wrapper }
 import ./helpers { Element }
+import ./plural_helpers { checked, shown, verdict }
 
 const repeats = 200_000
 
@@ -65,4 +66,42 @@ test "so is one whose only word is deep inside wrappers that all need it" {
 
   sentence = declaration.check("en", "<b>.".repeat(repeats) + "a" + ".</b>".repeat(repeats))
   expect sentence.render([], _ => 0, (_, depths) => depths.sum() + 1) == [repeats]
+}
+
+test "so is one with very many plurals in a row" {
+  plurals = each(10_000, 100_000)
+  sentence = checked("<inbox>a</inbox>" + `{n, plural, one {x} other {y}}`.repeat(plurals))
+  expect shown(sentence, 1) == "[a]" + "x".repeat(plurals)
+  expect shown(sentence, 2) == "[a]" + "y".repeat(plurals)
+}
+
+test "so is one with each plural inside the one before" {
+  plurals = each(10_000, 100_000)
+  sentence = checked(
+    "<inbox>a</inbox>" + `{n, plural, one {x} other {y`.repeat(plurals) + "}}".repeat(plurals)
+  )
+  expect shown(sentence, 1) == "[a]x"
+  expect shown(sentence, 2) == "[a]" + "y".repeat(plurals)
+}
+
+test "so is a plural with very many forms" {
+  forms = List.filled_by(100_000, number => "={number} \{<inbox>{number}</inbox>}").join("")
+  sentence = checked("\{n, plural, {forms} other \{<inbox>a</inbox>}}", "ja")
+  expect shown(sentence, 54_321) == "[54321]"
+}
+
+test "very many different parts, deep inside plurals, are checked in good time" {
+  size = 50_000
+  parts = List.filled_by(size, number => object("{number}", Element.icon)) + [count("n")]
+  objects = List.filled_by(size, number => "<{number}/>").join("")
+  deep = `{n, plural, other {`.repeat(size) + objects + "}}".repeat(size)
+  expect verdict("\{n, plural, =0 \{{deep}} other \{{deep}}}", "ja", parts) == "accepted"
+  expect verdict("\{n, plural, =0 \{a} other \{{deep}}}", "ja", parts)
+    == "ja, line 1, column 13: <0/> is required, but is missing from the form '=0'"
+}
+
+test "a very long name isn't copied for each #" {
+  name = "n".repeat(repeats)
+  expect verdict("\{{name}, plural, other \{{"#".repeat(repeats)}}}")
+    == "en, line 1, column 1: this sentence has no part named '{name}'"
 }
