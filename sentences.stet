@@ -5,9 +5,9 @@ pub module
 
 import scan
 import ./src/checks { Rule, Rules, check_tokens }
-import ./src/languages { PluralRules, plural_rule }
+import ./src/languages { PluralRules }
 import ./src/output { assemble }
-import ./src/plurals { has_plural, reading_for }
+import ./src/plurals { reading_for }
 import ./src/problem { Fault }
 import ./src/reasons
 import ./src/syntax { Token, is_name, tokenize }
@@ -191,6 +191,7 @@ pub type Sentence<Element: Owned> {
   pub readonly language: Text,
   internal readonly declaration: Declaration<Element>,
   internal readonly tokens: List<Token>,
+  internal readonly plural_rule: PluralRule?,  // This is none if it has no plurals.
 }
   claim validity.keeps_rules(@tokens, @declaration.rules.value)
 
@@ -223,12 +224,14 @@ pub fn Declaration.check(self, language: Str, source: Str) -> Sentence<Element> 
 
   claim if fails rejection { rejection.language == language }
 
-  tokens = checked_tokens(source, @rules.value, language, @plural_rules.value) catch fault {
+  (tokens, plural_rule) = checked_tokens(
+    source, @rules.value, language, @plural_rules.value,
+  ) catch fault {
     position = fault.offset.map(offset => scan.position(source, offset))
     fail Rejection { language, problem: fault.problem, position }
   }
 
-  Sentence { language, declaration: self, tokens }
+  Sentence { language, declaration: self, tokens, plural_rule }
 }
 
 spec fn is_true_of(rejection: Rejection, source: Str, tokens: [Token], rules: Rules) -> Bool {
@@ -241,11 +244,15 @@ spec fn is_true_of(rejection: Rejection, source: Str, tokens: [Token], rules: Ru
   }
 }
 
-fn checked_tokens(source: Str, rules: Rules, language: Str, own: PluralRules) -> List<Token>
-    fails Fault {
+fn checked_tokens(
+  source: Str,
+  rules: Rules,
+  language: Str,
+  own: PluralRules,
+) -> (List<Token>, PluralRule?) fails Fault {
   tokens = tokenize(source)
-  check_tokens(tokens, rules, language, own)
-  tokens
+  plural_rule = check_tokens(tokens, rules, language, own)
+  (tokens, plural_rule)
 }
 
 // None of the languages had a usable translation. Those that had none at all have no rejection.
@@ -312,15 +319,9 @@ pub fn Sentence.render<Element: Owned, Output: Owned, E>(
   counts: [Count] = [],
 ) -> List<Output> fails ValueError | E {
   given = arguments(values, counts, @declaration.rules.value)
-  picked: List<Token>? = if has_plural(@tokens) { @reading(given.numbers) } else { none }
+  picked = @plural_rule.map(rule => reading_for(@tokens, rule, given.numbers))
   tokens = if picked is some(reading) { reading[..] } else { @tokens[..] }
   assemble(tokens, @declaration.elements.value, given.texts, text, element)
-}
-
-fn Sentence.reading(self, numbers: Map<Text, Int>) -> List<Token> {
-  rule = plural_rule(@language, @declaration.plural_rules.value)
-    else panic("a checked plural's language has a rule")
-  reading_for(@tokens, rule, numbers)
 }
 
 // The text of each value and count, and the number of each count.

@@ -1,7 +1,7 @@
 // Decides whether a translation's tokens keep the rules that the programmer declared.
 
 import unicode
-import ./languages { PluralRules }
+import ./languages { PluralRule, PluralRules }
 import ./plurals { check_forms }
 import ./presence { always_used, presence_of }
 import ./problem { Fault, Kind }
@@ -29,17 +29,20 @@ table suits(form: Form, kind: Kind) -> Bool {
   _               | _                => false
 }
 
-pub fn check_tokens(tokens: [Token], rules: Rules, language: Str, own: PluralRules) fails Fault {
+// Returns the rule for the translation's plurals, if it has any.
+pub fn check_tokens(tokens: [Token], rules: Rules, language: Str, own: PluralRules) -> PluralRule?
+    fails Fault {
   claim succeeds == validity.keeps_rules(tokens, rules)
   claim if fails fault { reasons.is_true(fault, tokens, rules) }
 
   check_names(tokens, rules)
-  check_forms(tokens, language, own)
+  plural_rule = check_forms(tokens, language, own)
   check_pairs(tokens)
   check_content(tokens, rules)
   check_repeats(tokens, rules)
   check_required(tokens, rules)
   check_nesting(tokens, rules)
+  plural_rule
 }
 
 fn check_names(tokens: [Token], rules: Rules) fails Fault {
@@ -198,7 +201,7 @@ fn check_repeats(tokens: [Token], rules: Rules) fails Fault {
 
   // If no reading has two of a part's uses so far, a new use can share one with an older use only
   // if it shares one with the latest. These are indexes of tokens.
-  var latest_uses = Map<Text, Int>(), open = List<Int>()
+  var latest_uses = Map<Str, Int>(), open = List<Int>()
   for at, token in tokens {
     if token is :plural(_) | :form(_) { open.push(at) }
     if token is :form_end(_) | :plural_end(_) { _ = end_block(edit open) }
@@ -242,7 +245,7 @@ fn check_nesting(tokens: [Token], rules: Rules) fails Fault {
   claim succeeds == validity.nests_as_allowed(tokens, rules)
   claim if fails fault { reasons.is_true(fault, tokens, rules) }
 
-  var depths = Map<Text, Int>()
+  var depths = Map<Str, Int>()
   for at, token in tokens {
     invariant every name: Text {
       (depths.get(name) else 0) == validity.depth_after(tokens[..at], name)

@@ -16,21 +16,21 @@ fn labels_in(tokens: [Token]) -> Labels {
   labels
 }
 
-pub fn has_plural(tokens: [Token]) -> Bool { tokens.any(token => token is :plural(_)) }
-
-pub fn check_forms(tokens: [Token], language: Str, own: PluralRules) fails Fault {
-  if not has_plural(tokens) { return }
-  known = plural_rule(language, own)
+// Returns the rule for the translation's plurals, if it has any.
+pub fn check_forms(tokens: [Token], language: Str, own: PluralRules) -> PluralRule? fails Fault {
+  some(:plural(first)) = tokens.first_where(token => token is :plural(_)) else return none
+  rule = plural_rule(language, own) else fail first.fault(:no_plural_rule(language))
   labels = labels_in(tokens)
   for at, token in tokens {
     :plural(count) = token else continue
-    rule = known else fail count.fault(:no_plural_rule(language))
     for form in Category.all {
       if (form is :other or rule.forms.has(form)) and not labels.has((at, form.name)) {
         fail count.fault(:needs_form(count.name.value, form))
       }
     }
   }
+
+  rule
 }
 
 // Returns the tokens with each plural replaced by the form for its number.

@@ -62,8 +62,8 @@ pub fn presence_of(sought: Sought, tokens: [Token]) -> Presence {
 
 // Returns the names of the parts that every reading has. Asking `presence_of` about each would take
 // a pass for every name.
-pub fn always_used(tokens: [Token]) -> Set<Text> {
-  var current = Set<Text>(), outer = List<Set<Text>>()
+pub fn always_used(tokens: [Token]) -> Set<Str> {
+  var current = Set<Str>(), outer = List<Set<Str>>()
   for token in tokens {
     match token {
       :text(_) | :number(_) => {}
@@ -81,7 +81,7 @@ pub fn always_used(tokens: [Token]) -> Set<Text> {
 }
 
 // The smaller goes into the larger, or names would be copied again at each level of deep plurals.
-fn union(take first: Set<Text>, take second: Set<Text>) -> Set<Text> {
+fn union(take first: Set<Str>, take second: Set<Str>) -> Set<Str> {
   if first.size < second.size { swap(edit first, edit second) }
   first.add_all(second)
   first

@@ -49,7 +49,7 @@ pub fn form_at(tokens: [Token], at: Int) -> read PluralForm {
 pub fn is_first_form(tokens: [Token], at: Int) -> Bool { form_at(tokens, at).plural + 1 == at }
 
 // Takes back what was saved when the plural or form that's now ending began.
-pub fn end_block<T: Owned>(edit saved: List<T>) -> T {
+pub fn end_block<T>(edit saved: List<T>) -> T {
   saved.pop() else panic("a plural or a form starts before it ends")
 }
 
@@ -194,7 +194,12 @@ fn read_tag(edit input: Scanner, offset: Size) -> Tag? {
 fn read_name(edit input: Scanner) -> Text? {
   skip_spaces(edit input)
   written = input.eat_chars_while(c => is_name_char(c) or is_default_ignorable(c))
-  name = unicode.split_where(written, is_default_ignorable).join("")
+  name: Text = if written.is_ascii() {
+    written
+  } else {
+    unicode.split_where(written, is_default_ignorable).join("")
+  }
+
   skip_spaces(edit input)
   if is_name(name) { name } else { none }
 }
