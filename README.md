@@ -58,6 +58,7 @@ demo/main.stet is a longer example. Build it with `stet build demo/main.stet`, a
 | `wrapper("terms", element)` | `<terms>words</terms>` | `:once` |
 | `object("icon", element)` | `<icon/>` | `:once` |
 | `value("name")` | `{name}` | `:at_least_once` |
+| `count("n")` | `{n}`, or a plural | any number of times, always |
 
 - An element is a value of any type of yours. To mix several types, use a variant.
 - A name is made of letters, digits and underscores, in any script, and capitals matter.
@@ -71,18 +72,66 @@ demo/main.stet is a longer example. Build it with `stet build demo/main.stet`, a
   text. Text in a wrapper inside it counts. Values, objects, punctuation and symbols don't.
 - Tags have no attributes. For the signs themselves, translators write `\<`, `\{`, `\}` and `\\`.
 
+## Plurals
+
+Declare a count, and translators can vary their words by it. With the types and functions above:
+
+```stet
+inbox = Declaration<Element>([wrapper("inbox", :link("/inbox"), needs_words: true), count("n")])
+sentence = inbox.check(
+  "en",
+  `You have <inbox>{n, plural, =0 {no messages} one {a message} other {# messages}}</inbox>.`,
+)
+
+counts = [Count { name: "n", number: 1200, text: "1,200" }]
+pieces = sentence.render([], text_html, element_html, counts)
+```
+
+That's `You have <a href='/inbox'>1,200 messages</a>.` Without `text`, a count is shown as its
+digits. Import `count` and `Count` with the other names.
+
+- A form's label is `zero`, `one`, `two`, `few`, `many`, `other`, or `=` and a whole number. A plural
+  needs `other` and every form that its language uses, in any order, and may have more.
+- A matching `=` form is shown, or else the one that the translation's language picks, or else `other`.
+- A form can be empty, or hold anything, even plurals. In it, `#` is the innermost plural's count, and
+  `\#` is the sign itself. Apostrophes are plain text, and there's no `select` or `offset:`.
+- A wrapper goes around a whole plural, or inside one form.
+- A *reading* is what's left after taking one form from each plural. Every reading has to keep your
+  rules, even one that no numbers would pick. An inserted count is like a value, so it isn't words.
+
+These languages are built in, and go by the name up to any hyphen, so `fr-CA` has the rule of `fr`.
+
+| Languages | Forms besides `other` |
+|-|-|
+| ja, ko, zh | None |
+| de, en, es, it, nl | `one` for 1 |
+| fr | `one` for 0 and 1 |
+| ru, uk | `one` if it ends in 1 but not 11, `few` if it ends in 2–4 but not 12–14, and else `many` |
+| pl | `one` for 1, `few` as in Russian, and else `many` |
+| ar | `zero`, `one` and `two` for 0, 1 and 2, `few` if the last two digits make 3–10, and `many` if 11–99 |
+
+In any other language, a translation with a plural is rejected until you give a rule. Yours also win
+over those above.
+
+```stet
+fn turkish(number: Int) -> Category { if number == 1 { :one } else { :other } }
+
+rule = PluralRule { forms: [:one], pick: turkish }
+inbox = Declaration(parts, plural_rules: Map.of_pairs([("tr", rule)]))
+```
+
 ## Calls
 
 | Call | What it does | It fails with |
 |-|-|-|
-| `Declaration<Element>(parts)` | Declares a sentence. | `DeclarationError` |
+| `Declaration<Element>(parts, plural_rules)` | Declares a sentence. The rules are optional. | `DeclarationError` |
 | `declaration.check(language, source)` | Returns a `Sentence` if the translation is usable. Use it to test a whole catalog before you ship. | `Rejection`, which has the `language`, the `problem` and any `position` |
 | `declaration.choose(languages, translation_for, report)` | Returns the first usable translation, and calls `report` for each rejected one before it. `sentence.language` says which it is. | `NoUsableTranslation` |
-| `sentence.render(values, text, element)` | Returns a list of whatever your two functions build, such as HTML, view nodes or text. | `ValueError`, if a declared value isn't given, or a name is given twice |
+| `sentence.render(values, text, element, counts)` | Returns a list of whatever your two functions build, such as HTML, view nodes or text. Leave out `counts` if you declared none. | `ValueError`, if a declared value or count isn't given, a name is given twice, or a count is negative |
 
 A `Sentence` can be kept and rendered many times. Your functions may use ports, and their failures
 are passed on. `text` is given raw text, so it has to do any escaping that your output needs, as
-`Html` does by itself. Plurals, number formats and matching `fr-CA` to `fr` are left to you.
+`Html` does by itself. Number formats, and giving `fr`'s translation to `fr-CA`, are left to you.
 
 **A value is inserted byte for byte, with nothing put around it.** So one that has a direction
 control, such as U+202E, can change the direction of the text after it. Guarding against that is
