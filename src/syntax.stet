@@ -4,6 +4,7 @@ import scan { Scanner }
 import unicode { is_default_ignorable }
 import ./languages { Category }
 import ./problem { Fault, Problem }
+import ./readings
 
 // These are written <name>, </name>, <name/> and {name}.
 pub type Form = open | close | object | value
@@ -68,10 +69,24 @@ fn is_name_char(c: Char) -> Bool {
 
 pub fn tokenize(source: Str) -> List<Token> fails Fault {
   claim terminates
+  claim if succeeds {
+    readings.is_nested(result) and readings.has_distinct_labels(result)
+  }
 
   var input = scan.new(source), tokens = List<Token>()
   var open = List<Block>(), labels = Set<(Size, Text)>()
   while not input.is_at_end() {
+    invariant readings.all_fit(tokens)
+    invariant readings.open_blocks(tokens) == open.map(block => Int(block.start))
+    invariant every block in open {
+      block.start < tokens.size and block.is_form == (tokens[block.start] is not :plural(_))
+    }
+
+    invariant readings.has_distinct_labels(tokens)
+    invariant every earlier in tokens {
+      if earlier is :form(form) { labels.has((form.plural, form.label)) }
+    }
+
     token = read_token(edit input, open.last())
     match token {
       :plural(count) => open.push(Block { start: tokens.size, is_form: false, count })
@@ -97,6 +112,19 @@ pub fn tokenize(source: Str) -> List<Token> fails Fault {
 fn read_token(edit input: Scanner, innermost: read Block?) -> Token fails Fault {
   claim if succeeds and old input.remaining() > 0 { input.remaining() < old input.remaining() }
   claim if succeeds and result is :tag(tag) { tag.offset == old input.offset() }
+
+  claim if succeeds and result is :plural(count) | :number(count) {
+    count.offset == old input.offset()
+  }
+
+  claim if succeeds {
+    match result {
+      :form(PluralForm { plural, .. }) | :plural_end(plural) =>
+        innermost is some(block) and not block.is_form and block.start == plural
+      :form_end(start) => innermost is some(block) and block.is_form and block.start == start
+      else => innermost?.is_form != false
+    }
+  }
 
   // Text is just what was written, apart from the backslash of an escape.
   claim if succeeds and result is :text(text) {
