@@ -1,7 +1,9 @@
 // Defines the readings of a translation that has plurals. Like validity.stet, it's never run.
 // A "block" is a plural or a form, and `end` is always a number of tokens from the start.
 
+import ./checks { Rules }
 import ./syntax { Token }
+import ./validity
 
 // The index of each block that's still open after the tokens, with the innermost last.
 pub spec fn open_blocks(tokens: [Token]) -> [Int] {
@@ -59,4 +61,76 @@ pub spec fn innermost(tokens: [Token], end: Int) -> Int {
 
   if not 0 <= end <= tokens.size { return -1 }
   open_blocks(tokens[..end]).last() else -1
+}
+
+pub spec fn is_plain(token: Token) -> Bool { token is :text(_) | :tag(_) | :number(_) }
+
+pub spec fn is_later_form(tokens: [Token], start: Int) -> Bool {
+  tokens.get(start) is some(:form(form)) and start != form.plural + 1
+}
+
+// Every way to read up to `end`, taking one form from each plural on the way there.
+pub spec fn readings_to(tokens: [Token], end: Int) -> [[Token]] {
+  opaque
+
+  decreases end
+  claim result.size > 0
+
+  if not 0 < end <= tokens.size { return [[]] }
+  at = end - 1
+  match tokens[at] {
+    :text(_) | :tag(_) | :number(_) => readings_to(tokens, at).map(before => before + [tokens[at]])
+
+    // A form follows what came before its plural, and its end adds to the earlier forms' readings.
+    :form(form) if form.plural < at => readings_to(tokens, form.plural)
+    :form_end(start) if start < at and is_later_form(tokens, start) =>
+      readings_to(tokens, start) + readings_to(tokens, at)
+    else => readings_to(tokens, at)
+  }
+}
+
+pub spec fn all_readings(tokens: [Token]) -> [[Token]] { readings_to(tokens, tokens.size) }
+
+pub spec fn open_wrappers(tokens: [Token], end: Int) -> [Text] {
+  if not 0 <= end <= tokens.size { return [] }
+  validity.open_after(tokens[..end]) else []
+}
+
+// Whether this token closes a wrapper from outside its block, or ends a block with one still open.
+pub spec fn crosses_edge(tokens: [Token], at: Int) -> Bool {
+  token = tokens.get(at) else return false
+  start = innermost(tokens, at)
+  opened_inside = open_wrappers(tokens, at).size - open_wrappers(tokens, start).size
+  match token {
+    :tag(tag) => tag.form is :close and start >= 0 and opened_inside == 0
+    :form_end(_) | :plural_end(_) => opened_inside > 0
+    else => false
+  }
+}
+
+pub spec fn pairs_within_forms(tokens: [Token]) -> Bool {
+  validity.is_paired(tokens) and every at in 0..tokens.size { not crosses_edge(tokens, at) }
+}
+
+// The rules that a tag can break because of what came before it on a reading.
+pub spec type Breach = empty | wordless | repeated | nested
+
+pub spec fn is_breach(breach: Breach, before: [Token], token: Token, rules: Rules) -> Bool {
+  opaque
+
+  claim if result { token is :tag(_) }
+
+  match breach {
+    :empty => validity.closes_empty(before, token, rules)
+    :wordless => validity.closes_wordless(before, token, rules)
+    :repeated => validity.is_second_use(before, token, rules)
+    :nested => not validity.may_follow(before, token, rules)
+  }
+}
+
+// Whether this token breaks the rule on any reading.
+pub spec fn can_be(breach: Breach, tokens: [Token], at: Int, rules: Rules) -> Bool {
+  opaque
+  token = tokens.get(at) else return false
+  any before in readings_to(tokens, at) { is_breach(breach, before, token, rules) }
 }

@@ -15,6 +15,10 @@ pub spec fn is_written_as(kind: Kind, form: Form) -> Bool {
 }
 
 pub spec fn is_declared(token: Token, rules: Rules) -> Bool {
+  if token is :plural(count) | :number(count) {
+    return rules.get(count.name.value)?.kind is some(:count)
+  }
+
   :tag(tag) = token else return true
   rules.get(tag.name) is some(rule) and is_written_as(rule.kind, tag.form)
 }
@@ -37,6 +41,15 @@ pub spec fn repeats_as_allowed(tokens: [Token], rules: Rules) -> Bool {
   every name, rule in rules {
     if rule.occurs is :once | :at_most_once { use_count(tokens, name) <= 1 }
   }
+}
+
+pub spec fn is_second_use(before: [Token], token: Token, rules: Rules) -> Bool {
+  :tag(tag) = token else return false
+  tag.form is not :close and may_not_repeat(rules, tag.name) and use_count(before, tag.name) == 1
+}
+
+pub spec fn may_not_repeat(rules: Rules, name: Str) -> Bool {
+  rules.get(name)?.occurs is some(:once | :at_most_once)
 }
 
 // How many wrappers of this name are still open after the tokens.
