@@ -17,14 +17,14 @@ fn is_sought(token: Token, sought: Sought) -> Bool {
 // How many readings have something. If only some do, this has the index of the form to blame.
 pub type Presence = absent | sometimes(Int) | always
 
-table one_after_another(first: Presence, second: Presence) -> Presence {
+pub table one_after_another(first: Presence, second: Presence) -> Presence {
   :absent | _       => second
   _       | :always => :always
   _       | _       => first
 }
 
 // Adds a form to the earlier ones of its plural.
-table one_or_other(
+pub table one_or_other(
   earlier: Presence,
   latest: Presence,
   first_form: Int,
