@@ -9,9 +9,9 @@ import ./src/languages { PluralRules }
 import ./src/output { assemble }
 import ./src/plurals { reading_for }
 import ./src/problem { Fault }
+import ./src/readings
 import ./src/reasons
 import ./src/syntax { Token, is_name, tokenize }
-import ./src/validity
 
 pub type Occurs = checks.Occurs
 pub type Kind = problem.Kind
@@ -150,6 +150,8 @@ pub fn Declaration.new(
     }
   }
 
+  claim if succeeds { identical(result.plural_rules.value, old plural_rules) }
+
   var rules = Map<Text, Rule>(), elements = Map<Text, Element>()
   for at, part in take parts {
     spec done = (old parts)[..at]
@@ -193,7 +195,8 @@ pub type Sentence<Element: Owned> {
   internal readonly tokens: List<Token>,
   internal readonly plural_rule: PluralRule?,  // This is none if it has no plurals.
 }
-  claim validity.keeps_rules(@tokens, @declaration.rules.value)
+  claim readings.is_nested(@tokens) and readings.has_distinct_labels(@tokens)
+  claim readings.is_usable(@tokens, @declaration.rules.value, @plural_rule)
 
 // Why a translation can't be used. It has no position if the problem is with the whole of it.
 pub data Rejection { language: Text, problem: Problem, position: scan.Position? }
@@ -215,11 +218,16 @@ pub fn Declaration.check(self, language: Str, source: Str) -> Sentence<Element> 
   }
 
   claim if succeeds { result.tokens == tokenize(source) }
-  claim succeeds == (tokenize(source) returns found and validity.keeps_rules(found, @rules.value))
+
+  spec known = languages.plural_rule(language, @plural_rules.value)
+
+  claim succeeds
+    == (tokenize(source) returns found and readings.is_usable(found, @rules.value, known))
+  claim if succeeds and readings.has_plural(result.tokens) { identical(result.plural_rule, known) }
 
   // The reason for a rejection is true, and so is its position.
   claim if tokenize(source) returns found and fails rejection {
-    is_true_of(rejection, source, found, @rules.value)
+    is_true_of(rejection, source, found, @rules.value, known)
   }
 
   claim if fails rejection { rejection.language == language }
@@ -234,13 +242,22 @@ pub fn Declaration.check(self, language: Str, source: Str) -> Sentence<Element> 
   Sentence { language, declaration: self, tokens, plural_rule }
 }
 
-spec fn is_true_of(rejection: Rejection, source: Str, tokens: [Token], rules: Rules) -> Bool {
+spec fn is_true_of(
+  rejection: Rejection,
+  source: Str,
+  tokens: [Token],
+  rules: Rules,
+  plural_rule: PluralRule?,
+) -> Bool {
   position =
     rejection.position else return reasons.is_true_of_whole(rejection.problem, tokens, rules)
   any at in 0..tokens.size {
-    tokens[at] is :tag(tag)
-      and scan.position(source, tag.offset) == position
-      and reasons.is_true_of_tag(rejection.problem, tokens, at, rules)
+    reasons.offset_of(tokens[at]) is some(offset)
+      and scan.position(source, offset) == position
+      and (reasons.is_true_at(rejection.problem, tokens, at, rules)
+        or reasons.is_true_of_plural(
+          rejection.problem, tokens, at, rejection.language, plural_rule,
+        ))
   }
 }
 

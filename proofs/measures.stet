@@ -32,7 +32,7 @@ spec fn still_open(count: Int, token: Token) -> Int {
 pub spec fn next(measure: Measure, before: Int, token: Token) -> Int {
   opaque
 
-  claim if before >= 0 { result >= 0 }
+  claim if before >= 0 { 0 <= result <= before + 1 }
   claim is_plain(token) or result == before
 
   match measure {
@@ -52,7 +52,7 @@ pub spec fn measured(measure: Measure, reading: [Token]) -> Int {
 
 pub spec fn worst(measure: Measure, tokens: [Token], end: Int) -> Int {
   decreases end
-  claim result >= 0
+  claim 0 <= result <= max(end, 0) + 1
 
   if not 0 < end <= tokens.size { return measured(measure, []) }
   at = end - 1

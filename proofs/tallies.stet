@@ -2,7 +2,9 @@
 
 import /src/presence { Presence, Sought, one_after_another, one_or_other }
 import /src/readings { all_readings, innermost, is_later_form, is_nested }
+import /src/reasons { is_missing_from_form }
 import /src/syntax { Token }
+import /src/validity { is_blank, use_count }
 import ./blocks { innermost_after_next, innermost_plural, is_between_forms, none_open_at_end }
 import ./measures { is_match, is_the_worst, measured, worst }
 
@@ -22,17 +24,23 @@ pub spec fn tally(sought: Sought, tokens: [Token], end: Int) -> Presence {
   }
 }
 
-pub spec fn lacks(sought: Sought, tokens: [Token], from: Int, end: Int) -> Bool {
+pub spec fn lists_always(names: Set<Str>, tokens: [Token], end: Int) -> Bool {
+  every name: Text {
+    names.has(name) == (tally(:part(name), tokens, end) is :always)
+  }
+}
+
+spec fn lacks(sought: Sought, tokens: [Token], from: Int, end: Int) -> Bool {
   every at, token in tokens {
     if from <= at < end { not is_match(token, sought) }
   }
 }
 
-pub spec fn all_have(sought: Sought, tokens: [Token]) -> Bool {
+spec fn all_have(sought: Sought, tokens: [Token]) -> Bool {
   every reading in all_readings(tokens) { not lacks(sought, reading, 0, reading.size) }
 }
 
-pub spec fn is_form_without(sought: Sought, tokens: [Token], start: Int) -> Bool {
+spec fn is_form_without(sought: Sought, tokens: [Token], start: Int) -> Bool {
   opaque
   tokens.get(start) is some(:form(_)) and any end, token in tokens {
     token is :form_end(ended)
@@ -110,7 +118,7 @@ proof fn lack_is_measured(sought: Sought, reading: [Token]) {
   if reading.size > 0 { lack_is_measured(sought, reading[..reading.size - 1]) }
 }
 
-pub proof fn last_tally_is_right(sought: Sought, tokens: [Token]) {
+proof fn last_tally_is_right(sought: Sought, tokens: [Token]) {
   require is_nested(tokens)
 
   spec found = tally(sought, tokens, tokens.size)
@@ -128,5 +136,49 @@ pub proof fn last_tally_is_right(sought: Sought, tokens: [Token]) {
     (measured(:lack(sought), reading) > 0) == lacks(sought, reading, 0, reading.size)
   } by {
     lack_is_measured(sought, reading)
+  }
+}
+
+proof fn lacks_is_no_use(name: Text, tokens: [Token], from: Int, end: Int) {
+  require 0 <= from <= end <= tokens.size
+  claim lacks(:part(name), tokens, from, end) == (use_count(tokens[from..end], name) == 0)
+}
+
+pub proof fn tally_of_content(tokens: [Token]) {
+  require is_nested(tokens)
+
+  spec found = tally(:content, tokens, tokens.size)
+
+  claim (found is :absent) == is_blank(tokens)
+  claim (found is :always) == every reading in all_readings(tokens) { not is_blank(reading) }
+
+  last_tally_is_right(:content, tokens)
+}
+
+pub proof fn tally_of_part(name: Text, tokens: [Token]) {
+  require is_nested(tokens)
+
+  spec found = tally(:part(name), tokens, tokens.size)
+
+  claim (found is :absent) == (use_count(tokens, name) == 0)
+  claim (found is :always) == every reading in all_readings(tokens) { use_count(reading, name) > 0 }
+  claim if found is :sometimes(start) {
+    tokens.get(start) is some(:form(_)) and is_missing_from_form(name, tokens, start)
+  }
+
+  last_tally_is_right(:part(name), tokens)
+  lacks_is_no_use(name, tokens, 0, tokens.size)
+  prove every reading in all_readings(tokens) {
+    lacks(:part(name), reading, 0, reading.size) == (use_count(reading, name) == 0)
+  } by {
+    lacks_is_no_use(name, reading, 0, reading.size)
+  }
+
+  if found is :sometimes(start) {
+    prove every end in start..tokens.size {
+      lacks(:part(name), tokens, start, end) == (use_count(tokens[start..end], name) == 0)
+    } by {
+      lacks_is_no_use(name, tokens, start, end)
+    }
   }
 }

@@ -1,10 +1,18 @@
 // Decides whether a translation's tokens keep the rules that the programmer declared.
 
 import unicode
+import /proofs/blocks { stack_after_next }
+import /proofs/breaches { none_can_be }
+import /proofs/content { worst_counts_decide }
+import /proofs/measures { worst }
+import /proofs/repeats
+import /proofs/tallies
+import /proofs/usable
 import ./languages { PluralRule, PluralRules }
 import ./plurals { check_forms }
 import ./presence { always_used, presence_of }
 import ./problem { Fault, Kind }
+import ./readings { is_nested, open_blocks }
 import ./reasons
 import ./syntax { Form, Tag, Token, end_block, form_at, is_first_form }
 import ./validity
@@ -32,12 +40,24 @@ table suits(form: Form, kind: Kind) -> Bool {
 // Returns the rule for the translation's plurals, if it has any.
 pub fn check_tokens(tokens: [Token], rules: Rules, language: Str, own: PluralRules) -> PluralRule?
     fails Fault {
-  claim succeeds == validity.keeps_rules(tokens, rules)
-  claim if fails fault { reasons.is_true(fault, tokens, rules) }
+  proved require is_nested(tokens)
+
+  spec known = languages.plural_rule(language, own)
+
+  claim succeeds == readings.is_usable(tokens, rules, known)
+  claim if succeeds {
+    identical(result, if readings.has_plural(tokens) { known } else { none })
+  }
+
+  claim if fails fault {
+    reasons.is_true(fault, tokens, rules)
+      or reasons.is_true_of_language(fault, tokens, language, known)
+  }
 
   check_names(tokens, rules)
   plural_rule = check_forms(tokens, language, own)
   check_pairs(tokens)
+  proof usable.checks_decide(tokens, rules)
   check_content(tokens, rules)
   check_repeats(tokens, rules)
   check_required(tokens, rules)
@@ -64,7 +84,8 @@ fn check_names(tokens: [Token], rules: Rules) fails Fault {
 }
 
 fn check_pairs(tokens: [Token]) fails Fault {
-  claim succeeds == validity.is_paired(tokens)
+  proved require is_nested(tokens)
+  claim succeeds == readings.pairs_within_forms(tokens)
   claim if fails fault {
     every rules: Rules { reasons.is_true(fault, tokens, rules) }
   }
@@ -74,7 +95,12 @@ fn check_pairs(tokens: [Token]) fails Fault {
   for at, token in tokens {
     invariant validity.open_after(tokens[..at]) == open.map(opening => opening.name)
     invariant validity.lists_open_tags(tokens[..at], open)
+    invariant outside
+      == open_blocks(tokens[..at]).map(start => readings.open_wrappers(tokens, start).size)
+    invariant every done in 0..at { not readings.crosses_edge(tokens, done) }
 
+    proof stack_after_next(tokens, at)
+    proof blocks.blocks_around_innermost(tokens, at)
     if token is :plural(_) | :form(_) { outside.push(open.size) }
     if token is :form_end(_) | :plural_end(_) and end_block(edit outside) < open.size {
       unclosed = open[open.size - 1]
@@ -101,13 +127,11 @@ fn check_pairs(tokens: [Token]) fails Fault {
 
 // A link with nothing to click is no better than a missing one.
 fn check_content(tokens: [Token], rules: Rules) fails Fault {
-  proved require validity.is_paired(tokens)
-  claim succeeds
-    == (not validity.is_blank(tokens)
-      and validity.fills_required(tokens, rules)
-      and validity.has_needed_words(tokens, rules))
+  proved require is_nested(tokens) and readings.pairs_within_forms(tokens)
+  claim succeeds == usable.passes_content(tokens, rules)
   claim if fails fault { reasons.is_true(fault, tokens, rules) }
 
+  proof tallies.tally_of_content(tokens)
   match presence_of(:content, tokens) {
     :absent => fail Fault { problem: :blank }
     :sometimes(_) => fail Fault { problem: :sometimes_blank }
@@ -119,15 +143,17 @@ fn check_content(tokens: [Token], rules: Rules) fails Fault {
   // form.
   var unfilled = 0, wordless = 0, saved = List<(Int, Int)>()
   for at, token in tokens {
-    invariant validity.counts_unfilled(tokens[..at], unfilled, rules)
-    invariant validity.counts_wordless(tokens[..at], wordless)
-    invariant every done in 0..at {
-      not validity.closes_empty(tokens[..done], tokens[done], rules)
-        and not validity.closes_wordless(tokens[..done], tokens[done], rules)
+    invariant unfilled == worst(:unfilled, tokens, at) and wordless == worst(:wordless, tokens, at)
+    invariant saved.size == open_blocks(tokens[..at]).size
+    invariant every depth, start in open_blocks(tokens[..at]) {
+      saved[depth].0 == worst(:unfilled, tokens, start)
+        and saved[depth].1 == worst(:wordless, tokens, start)
     }
 
-    proof validity.mismatch_is_final(tokens, at + 1)
-    proof validity.unfilled_after_next(tokens, at)
+    invariant none_can_be(:empty, tokens, at, rules) and none_can_be(:wordless, tokens, at, rules)
+
+    proof stack_after_next(tokens, at)
+    proof worst_counts_decide(tokens, at, rules)
     if token is :plural(_) | :form(_) { saved.push((unfilled, wordless)) }
     if token is :plural_end(_) { _ = end_block(edit saved) }
 
@@ -196,17 +222,28 @@ pub fn is_visible(c: Char) -> Bool {
 }
 
 fn check_repeats(tokens: [Token], rules: Rules) fails Fault {
-  claim succeeds == validity.repeats_as_allowed(tokens, rules)
+  proved require is_nested(tokens)
+  claim succeeds == none_can_be(:repeated, tokens, tokens.size, rules)
   claim if fails fault { reasons.is_true(fault, tokens, rules) }
 
   // If no reading has two of a part's uses so far, a new use can share one with an older use only
   // if it shares one with the latest. These are indexes of tokens.
-  var latest_uses = Map<Str, Int>(), open = List<Int>()
+  var latest_uses = Map<Str, Size>(), open = List<Int>()
   for at, token in tokens {
+    invariant open == open_blocks(tokens[..at]) and none_can_be(:repeated, tokens, at, rules)
+    invariant every name: Text {
+      if validity.may_not_repeat(rules, name) {
+        (latest_uses.get(name) else -1) == repeats.latest_use(name, tokens, at)
+      }
+    }
+
+    proof stack_after_next(tokens, at)
     if token is :plural(_) | :form(_) { open.push(at) }
     if token is :form_end(_) | :plural_end(_) { _ = end_block(edit open) }
     :tag(tag) = token else continue
     if tag.form is :close or rule_for(rules, tag.name).occurs.may_repeat { continue }
+    proof repeats.repeats_unless_shut_off(tag.name, tokens, at, rules)
+    proof repeats.shared_block_is_last_before(repeats.latest_use(tag.name, tokens, at), tokens, at)
     if latest_uses.get(tag.name) is some(latest) and not is_in_other_form(latest, open, tokens) {
       fail tag.fault(:repeated(tag.name))
     }
@@ -222,12 +259,14 @@ fn is_in_other_form(earlier: Int, open: [Int], tokens: [Token]) -> Bool {
 }
 
 fn check_required(tokens: [Token], rules: Rules) fails Fault {
-  claim succeeds == validity.has_all_required(tokens, rules)
+  proved require is_nested(tokens)
+  claim succeeds == usable.passes_required(tokens, rules)
   claim if fails fault { reasons.is_true(fault, tokens, rules) }
 
   used = always_used(tokens)
   for name, rule in rules {
     if not rule.occurs.is_required or used.has(name) { continue }
+    proof tallies.tally_of_part(name, tokens)
     match presence_of(:part(name), tokens) {
       :absent => fail Fault { problem: :missing(name, rule.kind) }
       :sometimes(start) => {

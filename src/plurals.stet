@@ -2,14 +2,28 @@
 
 import ./languages { Category, PluralRule, PluralRules, plural_rule }
 import ./problem { Fault }
+import ./readings { has_form }
+import ./reasons
 import ./syntax { Token, form_at }
 
 // Each form's label, with the index of its plural's token.
 type Labels = Set<(Size, Text)>
 
+spec fn lists_labels(labels: Labels, tokens: [Token]) -> Bool {
+  every plural: Size {
+    every label: Text {
+      labels.has((plural, label)) == has_form(tokens, plural, label.bytes)
+    }
+  }
+}
+
 fn labels_in(tokens: [Token]) -> Labels {
+  claim lists_labels(result, tokens)
+
   var labels: Labels = Set()
-  for token in tokens {
+  for at, token in tokens {
+    invariant lists_labels(labels, tokens[..at])
+
     if token is :form(form) { labels.add((form.plural, form.label)) }
   }
 
@@ -18,10 +32,25 @@ fn labels_in(tokens: [Token]) -> Labels {
 
 // Returns the rule for the translation's plurals, if it has any.
 pub fn check_forms(tokens: [Token], language: Str, own: PluralRules) -> PluralRule? fails Fault {
+  spec known = plural_rule(language, own)
+
+  claim succeeds == readings.has_needed_forms(tokens, known)
+  claim if succeeds {
+    identical(result, if readings.has_plural(tokens) { known } else { none })
+  }
+
+  claim if fails fault { reasons.is_true_of_language(fault, tokens, language, known) }
+
   some(:plural(first)) = tokens.first_where(token => token is :plural(_)) else return none
   rule = plural_rule(language, own) else fail first.fault(:no_plural_rule(language))
   labels = labels_in(tokens)
   for at, token in tokens {
+    invariant every done in 0..at {
+      if tokens[done] is :plural(_) {
+        every form: Category { not readings.lacks_form(tokens, done, form, rule) }
+      }
+    }
+
     :plural(count) = token else continue
     for form in Category.all {
       if (form is :other or rule.forms.has(form)) and not labels.has((at, form.name)) {

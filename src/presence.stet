@@ -1,7 +1,10 @@
 // Finds what a translation's readings have in them. There can be far too many readings to try each,
 // so every function here passes over the tokens once.
 
+import /proofs/blocks { stack_after_next }
+import /proofs/tallies { lists_always, tally }
 import ./checks { is_content }
+import ./readings { is_nested, open_blocks }
 import ./syntax { Token, end_block, form_at, is_first_form }
 
 // Anything that a reader can see, or a use of the part that has this name.
@@ -38,10 +41,17 @@ pub table one_or_other(
 }
 
 pub fn presence_of(sought: Sought, tokens: [Token]) -> Presence {
+  proved require is_nested(tokens)
+  claim result == tally(sought, tokens, tokens.size)
+
   // `current` is about the innermost open plural or form so far, and `outer` has the same for each
   // level around it.
   var current = Presence.absent, outer = List<Presence>()
-  for token in tokens {
+  for at, token in tokens {
+    invariant current == tally(sought, tokens, at)
+    invariant outer == open_blocks(tokens[..at]).map(start => tally(sought, tokens, start))
+
+    proof stack_after_next(tokens, at)
     match token {
       :text(_) | :tag(_) | :number(_) => {
         if current is not :always and is_sought(token, sought) { current = :always }
@@ -63,8 +73,17 @@ pub fn presence_of(sought: Sought, tokens: [Token]) -> Presence {
 // Returns the names of the parts that every reading has. Asking `presence_of` about each would take
 // a pass for every name.
 pub fn always_used(tokens: [Token]) -> Set<Str> {
+  proved require is_nested(tokens)
+  claim lists_always(result, tokens, tokens.size)
+
   var current = Set<Str>(), outer = List<Set<Str>>()
-  for token in tokens {
+  for at, token in tokens {
+    invariant lists_always(current, tokens, at) and outer.size == open_blocks(tokens[..at]).size
+    invariant every depth, start in open_blocks(tokens[..at]) {
+      lists_always(outer[depth], tokens, start)
+    }
+
+    proof stack_after_next(tokens, at)
     match token {
       :text(_) | :number(_) => {}
       :tag(tag) => if tag.form is not :close { current.add(tag.name) }

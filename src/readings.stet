@@ -2,6 +2,7 @@
 // A "block" is a plural or a form, and `end` is always a number of tokens from the start.
 
 import ./checks { Rules }
+import ./languages { Category, PluralRule }
 import ./syntax { Token }
 import ./validity
 
@@ -110,6 +111,35 @@ pub spec fn crosses_edge(tokens: [Token], at: Int) -> Bool {
 
 pub spec fn pairs_within_forms(tokens: [Token]) -> Bool {
   validity.is_paired(tokens) and every at in 0..tokens.size { not crosses_edge(tokens, at) }
+}
+
+pub spec fn has_plural(tokens: [Token]) -> Bool {
+  any token in tokens { token is :plural(_) }
+}
+
+pub spec fn lacks_form(tokens: [Token], plural: Int, form: Category, rule: PluralRule) -> Bool {
+  (form is :other or rule.forms.has(form)) and not has_form(tokens, plural, form.name.bytes)
+}
+
+pub spec fn has_needed_forms(tokens: [Token], plural_rule: PluralRule?) -> Bool {
+  rule = plural_rule else return not has_plural(tokens)
+  every at, token in tokens {
+    if token is :plural(_) {
+      every form: Category { not lacks_form(tokens, at, form, rule) }
+    }
+  }
+}
+
+pub spec fn all_keep_rules(tokens: [Token], rules: Rules) -> Bool {
+  opaque
+  every reading in all_readings(tokens) { validity.keeps_rules(reading, rules) }
+}
+
+pub spec fn is_usable(tokens: [Token], rules: Rules, plural_rule: PluralRule?) -> Bool {
+  validity.has_only_declared(tokens, rules)
+    and has_needed_forms(tokens, plural_rule)
+    and pairs_within_forms(tokens)
+    and all_keep_rules(tokens, rules)
 }
 
 // The rules that a tag can break because of what came before it on a reading.
