@@ -3,13 +3,16 @@
 
 part proofs/rendering, proofs/words
 
+import ./proofs/picking
 import ./sentences {
-  Declaration, NoUsableTranslation, Rejection, Sentence, gives_each_once, is_true_of_values,
-  values_by_name,
+  Count, Declaration, NoUsableTranslation, PluralRule, Rejection, Sentence, are_good_arguments,
+  arguments, is_true_of_arguments, shows_a_good_reading,
 }
 import ./src/checks { Rules }
 import ./src/output { assemble }
-import ./src/syntax { Token }
+import ./src/plurals { Numbers }
+import ./src/readings
+import ./src/syntax { Token, tokenize }
 import ./src/validity
 
 spec fn is_usable(declaration: Declaration<Int>, catalog: Map<Text, Text>, language: Str) -> Bool {
@@ -68,25 +71,26 @@ spec fn element_for(token: Token, declaration: Declaration<Int>) -> Int? {
   if tag.form is :close | :object { declaration.elements.value.get(tag.name) } else { none }
 }
 
-pub fn elements_built(sentence: Sentence<Int>, values: [(Str, Str)]) -> List<Int> {
+pub fn elements_built(sentence: Sentence<Int>, values: [(Str, Str)], counts: [Count]) -> List<Int> {
   claim terminates
   claim never panics
 
-  // Only the names of the values can make it fail, and never their text or the language.
-  claim succeeds == gives_each_once(values, sentence.declaration.rules.value)
-  claim if fails error {
-    is_true_of_values(error, values, sentence.declaration.rules.value)
+  spec rules = sentence.declaration.rules.value
+
+  // Only the names that are given, or a negative count, can make it fail, and never the language.
+  claim succeeds == are_good_arguments(values, counts, rules)
+  claim if fails error { is_true_of_arguments(error, values, counts, rules) }
+
+  // Whatever the values are, each wrapper and object that's shown is built once, from the element
+  // that was declared for its name, and nothing else is built.
+  claim if succeeds {
+    result == sentence.shown(arguments(values, counts, rules).numbers)
+      .filter_map(token => element_for(token, sentence.declaration))
   }
 
-  // Whatever the values are, each wrapper and object is built once, from the element that was
-  // declared for its name, and nothing else is built.
   claim if succeeds {
-    result == sentence.tokens.filter_map(token => element_for(token, sentence.declaration))
-  }
-
-  claim if succeeds {
-    result.size
-      == sentence.tokens.count(token => token is :tag(tag) and tag.form is :close | :object)
+    result.size == sentence.shown(arguments(values, counts, rules).numbers)
+      .count(token => token is :tag(tag) and tag.form is :close | :object)
   }
 
   var built = List<Int>()
@@ -97,6 +101,7 @@ pub fn elements_built(sentence: Sentence<Int>, values: [(Str, Str)]) -> List<Int
       built.push(element)
       0
     },
+    counts,
   )
 
   built
@@ -137,31 +142,70 @@ spec fn marks_for(token: Token, elements: Map<Text, Int>, values: Map<Text, Text
   }
 }
 
-// The output is the translation, in its order and nesting, with nothing lost or added. Each tag has
-// its own element, and each value is there as text, byte for byte.
-pub proof fn renders_as_written(sentence: Sentence<Int>, values: [(Str, Str)]) {
+// The output is the translation with the right form of each plural, in its order and nesting, with
+// nothing lost or added. Each tag has its own element, and each value or count is there as text.
+pub proof fn renders_as_written(sentence: Sentence<Int>, values: [(Str, Str)], counts: [Count]) {
   spec elements = sentence.declaration.elements.value
   spec rules = sentence.declaration.rules.value
 
-  claim if sentence.render<Marks, Failure>(values, text_marks, element_marks) returns pieces {
-    values_by_name(values, rules) returns by_name
-      and joined(pieces) == sentence.tokens.flat_map(token => marks_for(token, elements, by_name))
+  claim if sentence.render<Marks, Failure>(
+    values, text_marks, element_marks, counts,
+  ) returns pieces {
+    arguments(values, counts, rules) returns given
+      and joined(pieces)
+        == sentence.shown(given.numbers).flat_map(token => marks_for(token, elements, given.texts))
   }
 
-  if values_by_name(values, rules) returns by_name {
-    assembles_as_written(sentence.tokens, elements, by_name)
+  if arguments(values, counts, rules) returns given {
+    shows_a_good_reading(sentence, given.numbers)
+    assembles_as_written(sentence.shown(given.numbers), elements, given.texts)
   }
 }
 
 // A reader never gets from the start of a wrapper that needs words to its end without passing some.
 // They're in the translation's own text, which is rendered as written whatever the values are.
-pub proof fn has_words_to_click(sentence: Sentence<Int>, name: Str, start: Int, end: Int) {
-  require 0 <= start < end < sentence.tokens.size
+pub proof fn has_words_to_click(
+  sentence: Sentence<Int>,
+  numbers: Numbers,
+  name: Str,
+  start: Int,
+  end: Int,
+) {
+  require 0 <= start < end < sentence.shown(numbers).size
   require sentence.declaration.rules.value.get(name) is some(rule) and rule.needs_words
-  require validity.is_tag(sentence.tokens[start], :open, name)
-  require validity.is_tag(sentence.tokens[end], :close, name)
-  claim any at in start..end { validity.shows_words(sentence.tokens[at]) }
+  require validity.is_tag(sentence.shown(numbers)[start], :open, name)
+  require validity.is_tag(sentence.shown(numbers)[end], :close, name)
+  claim any at in start..end { validity.shows_words(sentence.shown(numbers)[at]) }
 
-  stays_open_until_words(sentence.tokens, sentence.declaration.rules.value, name, start, end)
-  innermost_starts_last(sentence.tokens[..end])
+  tokens = sentence.shown(numbers)
+  shows_a_good_reading(sentence, numbers)
+  stays_open_until_words(tokens, sentence.declaration.rules.value, name, start, end)
+  innermost_starts_last(tokens[..end])
+}
+
+// No number makes a required link vanish.
+pub proof fn keeps_required_link(sentence: Sentence<Int>, numbers: Numbers, name: Text) {
+  require sentence.declaration.rules.value.get(name) is some(rule)
+    and rule.kind is :wrapper
+    and rule.occurs is :once | :at_least_once
+  claim any token in sentence.shown(numbers) { validity.is_tag(token, :open, name) }
+
+  shows_a_good_reading(sentence, numbers)
+}
+
+// If no count is declared, the test in `check` is just that the translation keeps the rules, and
+// one that passes has no plural, so that it's shown whole.
+pub proof fn no_count_means_no_change(tokens: [Token], rules: Rules, plural_rule: PluralRule?) {
+  require readings.is_nested(tokens) and every _, rule in rules { rule.kind is not :count }
+  claim readings.is_usable(tokens, rules, plural_rule) == validity.keeps_rules(tokens, rules)
+  claim if validity.keeps_rules(tokens, rules) { not readings.has_plural(tokens) }
+
+  if validity.has_only_declared(tokens, rules) {
+    prove every end in 0..=tokens.size { readings.innermost(tokens, end) == -1 } by {
+      picking.only_reading_without_plurals(tokens, end)
+    }
+
+    picking.only_reading_without_plurals(tokens, tokens.size)
+    prove readings.all_keep_rules(tokens, rules) == validity.keeps_rules(tokens, rules)
+  }
 }

@@ -4,14 +4,17 @@
 pub module
 
 import scan
+import ./proofs/picking
+import ./proofs/usable
 import ./src/checks { Rule, Rules, check_tokens }
 import ./src/languages { PluralRules }
 import ./src/output { assemble }
-import ./src/plurals { reading_for }
+import ./src/plurals { Numbers, reading_for }
 import ./src/problem { Fault }
 import ./src/readings
 import ./src/reasons
 import ./src/syntax { Token, is_name, tokenize }
+import ./src/validity
 
 pub type Occurs = checks.Occurs
 pub type Kind = problem.Kind
@@ -223,7 +226,9 @@ pub fn Declaration.check(self, language: Str, source: Str) -> Sentence<Element> 
 
   claim succeeds
     == (tokenize(source) returns found and readings.is_usable(found, @rules.value, known))
-  claim if succeeds and readings.has_plural(result.tokens) { identical(result.plural_rule, known) }
+  claim if succeeds {
+    identical(result.plural_rule, if readings.has_plural(result.tokens) { known } else { none })
+  }
 
   // The reason for a rejection is true, and so is its position.
   claim if tokenize(source) returns found and fails rejection {
@@ -338,16 +343,102 @@ pub fn Sentence.render<Element: Owned, Output: Owned, E>(
   given = arguments(values, counts, @declaration.rules.value)
   picked = @plural_rule.map(rule => reading_for(@tokens, rule, given.numbers))
   tokens = if picked is some(reading) { reading[..] } else { @tokens[..] }
+  proof shows_a_good_reading(self, given.numbers)
+  prove tokens == @shown(given.numbers)
   assemble(tokens, @declaration.elements.value, given.texts, text, element)
 }
 
+// What's left of the translation once each plural is replaced by the right form for its number.
+internal spec fn Sentence.shown(self, numbers: Numbers) -> [Token] {
+  rule = @plural_rule else return @tokens
+  readings.shown(@tokens, @tokens.size, rule, numbers)
+}
+
+// Whatever the numbers are, what's shown keeps every rule, as a translation with no plurals has to.
+internal proof fn shows_a_good_reading<Element: Owned>(
+  sentence: Sentence<Element>,
+  numbers: Numbers,
+) {
+  claim validity.keeps_rules(sentence.shown(numbers), sentence.declaration.rules.value)
+  claim every token in sentence.shown(numbers) { readings.is_plain(token) }
+
+  match sentence.plural_rule {
+    some(rule) => picking.walk_is_right(sentence.tokens, rule, numbers)
+    none => picking.only_reading_without_plurals(sentence.tokens, sentence.tokens.size)
+  }
+
+  prove readings.all_readings(sentence.tokens).has(sentence.shown(numbers))
+  usable.readings_add_nothing(
+    sentence.tokens, sentence.tokens.size, sentence.declaration.rules.value,
+  )
+}
+
 // The text of each value and count, and the number of each count.
-internal data Arguments { texts: Map<Text, Text>, numbers: Map<Text, Int> }
+internal data Arguments { texts: Map<Text, Text>, numbers: Numbers }
+
+internal spec fn are_good_arguments(values: [(Str, Str)], counts: [Count], rules: Rules) -> Bool {
+  gives_each_once(values, rules) and has_new_names(counts, values) and every name, rule in rules {
+    if rule.kind is :count {
+      any given in counts { given.name == name and given.number >= 0 }
+    }
+  }
+}
+
+internal spec fn is_true_of_arguments(
+  error: ValueError,
+  values: [(Str, Str)],
+  counts: [Count],
+  rules: Rules,
+) -> Bool {
+  is_true_of_values(error, values, rules) or match error {
+    :not_given(name) => rules.get(name)?.kind is some(:count) and not has_count(counts, name)
+    :given_twice(name) => any at, given in counts {
+      given.name == name and (gives(values, name) or has_count(counts[..at], name))
+    }
+    :negative(name) => rules.get(name)?.kind is some(:count)
+      and any given in counts { given.name == name and given.number < 0 }
+  }
+}
+
+spec fn has_new_names(counts: [Count], values: [(Str, Str)]) -> Bool {
+  every at, given in counts {
+    not gives(values, given.name) and every earlier in 0..at { counts[earlier].name != given.name }
+  }
+}
+
+spec fn has_count(counts: [Count], name: Str) -> Bool {
+  any given in counts { given.name == name }
+}
+
+spec fn Count.is_in(self, texts: Map<Text, Text>, numbers: Numbers) -> Bool {
+  numbers.get(@name) == @number
+    and texts.get(@name) is some(kept)
+    and kept.bytes == if @text is some(text) { text.bytes } else { signed_decimal(@number) }
+}
 
 internal fn arguments(values: [(Str, Str)], counts: [Count], rules: Rules) -> Arguments
     fails ValueError {
+  claim succeeds == are_good_arguments(values, counts, rules)
+  claim if fails error { is_true_of_arguments(error, values, counts, rules) }
+  claim if succeeds {
+    every pair in values { result.texts.get(pair.0) == pair.1 }
+  }
+
+  claim if succeeds {
+    every given in counts { given.is_in(result.texts, result.numbers) }
+  }
+
   var texts = values_by_name(values, rules), numbers = Map<Text, Int>()
-  for Count { name, number, text } in counts {
+  for at, Count { name, number, text } in counts {
+    invariant has_new_names(counts[..at], values)
+    invariant every other: Text { numbers.has(other) == has_count(counts[..at], other) }
+    invariant every other: Text {
+      texts.has(other) == (gives(values, other) or numbers.has(other))
+    }
+
+    invariant every pair in values { texts.get(pair.0) == pair.1 }
+    invariant every given in counts[..at] { given.is_in(texts, numbers) }
+
     if texts.has(name) { fail :given_twice(name) }
     texts[name] = text else "{number}"
     numbers[name] = number
@@ -362,13 +453,13 @@ internal fn arguments(values: [(Str, Str)], counts: [Count], rules: Rules) -> Ar
   Arguments { texts, numbers }
 }
 
-internal spec fn gives_each_once(values: [(Str, Str)], rules: Rules) -> Bool {
+spec fn gives_each_once(values: [(Str, Str)], rules: Rules) -> Bool {
   has_no_repeats(values) and every name, rule in rules {
     if rule.kind is :value { gives(values, name) }
   }
 }
 
-internal spec fn is_true_of_values(error: ValueError, values: [(Str, Str)], rules: Rules) -> Bool {
+spec fn is_true_of_values(error: ValueError, values: [(Str, Str)], rules: Rules) -> Bool {
   match error {
     :not_given(name) => rules.get(name)?.kind is some(:value) and not gives(values, name)
     :given_twice(name) => any at, pair in values { pair.0 == name and gives(values[..at], name) }
@@ -386,7 +477,7 @@ spec fn gives(values: [(Str, Str)], name: Str) -> Bool {
   any pair in values { pair.0 == name }
 }
 
-internal fn values_by_name(values: [(Str, Str)], rules: Rules) -> Map<Text, Text> fails ValueError {
+fn values_by_name(values: [(Str, Str)], rules: Rules) -> Map<Text, Text> fails ValueError {
   claim succeeds == gives_each_once(values, rules)
   claim if fails error { is_true_of_values(error, values, rules) }
   claim if succeeds {

@@ -1,10 +1,15 @@
 // Checks that each plural has the forms that its language needs, and picks the one for a number.
 
+import /proofs/blocks { innermost_after_next }
+import /proofs/picking { can_pick, walk_is_right, walked }
 import ./languages { Category, PluralRule, PluralRules, plural_rule }
 import ./problem { Fault }
 import ./readings { has_form }
 import ./reasons
 import ./syntax { Token, form_at }
+
+// The number that was given for each count.
+pub type Numbers = Map<Text, Int>
 
 // Each form's label, with the index of its plural's token.
 type Labels = Set<(Size, Text)>
@@ -65,11 +70,20 @@ pub fn check_forms(tokens: [Token], language: Str, own: PluralRules) -> PluralRu
 // Returns the tokens with each plural replaced by the form for its number.
 //
 // It goes backward, since the end of a form leads to its start, and a form to its plural's start.
-pub fn reading_for(tokens: [Token], rule: PluralRule, numbers: Map<Text, Int>) -> List<Token> {
+pub fn reading_for(tokens: [Token], rule: PluralRule, numbers: Numbers) -> List<Token> {
+  proved require can_pick(tokens, rule)
+  claim result == readings.shown(tokens, tokens.size, rule, numbers)
+
+  proof walk_is_right(tokens, rule, numbers)
   labels = labels_in(tokens)
   var reading = List<Token>(), at = tokens.size
   while at > 0 {
+    invariant walked(tokens, at, rule, numbers) + reading.reversed()
+      == walked(tokens, tokens.size, rule, numbers)
+    decreases at
+
     at -= 1
+    proof innermost_after_next(tokens, at)
     match tokens[at] {
       :text(_) | :tag(_) | :number(_) => reading.push(tokens[at])
       :form_end(start) => if not is_picked(tokens, start, labels, rule, numbers) { at = start }
@@ -87,8 +101,11 @@ fn is_picked(
   start: Size,
   labels: Labels,
   rule: PluralRule,
-  numbers: Map<Text, Int>,
+  numbers: Numbers,
 ) -> Bool {
+  proved require lists_labels(labels, tokens)
+  claim result == not readings.is_wrong_form(tokens, start, rule, numbers)
+
   form = form_at(tokens, start)
   :plural(count) = tokens[form.plural] else panic("a form leads to its plural")
   number = numbers.get(count.name.value) else panic("each declared count has a number")

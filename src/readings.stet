@@ -3,6 +3,7 @@
 
 import ./checks { Rules }
 import ./languages { Category, PluralRule }
+import ./plurals { Numbers }
 import ./syntax { Token }
 import ./validity
 
@@ -163,4 +164,42 @@ pub spec fn can_be(breach: Breach, tokens: [Token], at: Int, rules: Rules) -> Bo
   opaque
   token = tokens.get(at) else return false
   any before in readings_to(tokens, at) { is_breach(breach, before, token, rules) }
+}
+
+pub spec fn right_label(tokens: [Token], plural: Int, rule: PluralRule, numbers: Numbers) -> [u8] {
+  some(:plural(count)) = tokens.get(plural) else return []
+  number = numbers.get(count.name.value) else return "other".bytes
+  exact = ['='] + signed_decimal(number)
+  if has_form(tokens, plural, exact) { return exact }
+  usual = rule.pick(number).name.bytes
+  if has_form(tokens, plural, usual) { usual } else { "other".bytes }
+}
+
+pub spec fn is_wrong_form(tokens: [Token], start: Int, rule: PluralRule, numbers: Numbers) -> Bool {
+  opaque
+
+  claim if result { tokens.get(start) is some(:form(_)) }
+
+  some(:form(form)) = tokens.get(start) else return false
+  form.label.bytes != right_label(tokens, form.plural, rule, numbers)
+}
+
+// The text, tags and #s before `end`, apart from those that are inside a wrong form.
+pub spec fn shown(tokens: [Token], end: Int, rule: PluralRule, numbers: Numbers) -> [Token] {
+  decreases end
+
+  if not 0 < end <= tokens.size { return [] }
+  at = end - 1
+  before = shown(tokens, at, rule, numbers)
+  if is_plain(tokens[at]) and not is_hidden(tokens, at, rule, numbers) {
+    before + [tokens[at]]
+  } else {
+    before
+  }
+}
+
+pub spec fn is_hidden(tokens: [Token], at: Int, rule: PluralRule, numbers: Numbers) -> Bool {
+  opaque
+  0 <= at <= tokens.size
+    and any start in open_blocks(tokens[..at]) { is_wrong_form(tokens, start, rule, numbers) }
 }
