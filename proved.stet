@@ -201,9 +201,7 @@ pub proof fn no_count_means_no_change(tokens: [Token], rules: Rules, plural_rule
   claim if validity.keeps_rules(tokens, rules) { not readings.has_plural(tokens) }
 
   if validity.has_only_declared(tokens, rules) {
-    prove every end in 0..=tokens.size { readings.innermost(tokens, end) == -1 } by {
-      picking.only_reading_without_plurals(tokens, end)
-    }
+    prove every end in 0..=tokens.size { readings.innermost(tokens, end) == -1 }
 
     picking.only_reading_without_plurals(tokens, tokens.size)
     prove readings.all_keep_rules(tokens, rules) == validity.keeps_rules(tokens, rules)

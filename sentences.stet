@@ -367,6 +367,7 @@ internal proof fn shows_a_good_reading<Element: Owned>(
     none => picking.only_reading_without_plurals(sentence.tokens, sentence.tokens.size)
   }
 
+  // The check covered every reading, and this is one of them.
   prove readings.all_readings(sentence.tokens).has(sentence.shown(numbers))
   usable.readings_add_nothing(
     sentence.tokens, sentence.tokens.size, sentence.declaration.rules.value,

@@ -41,10 +41,7 @@ pub proof fn innermost_after_next(tokens: [Token], at: Int) {
   each_fits(tokens, at)
   blocks_around_innermost(tokens, at)
   blocks_after_next(tokens, at)
-  if before >= 0 {
-    each_fits(tokens, before)
-    blocks_around_innermost(tokens, before)
-  }
+  if before >= 0 { each_fits(tokens, before) }
 }
 
 pub proof fn none_open_at_end(tokens: [Token]) {
@@ -79,7 +76,6 @@ proof fn blocks_around_each(tokens: [Token], end: Int, depth: Int) {
   claim open_blocks(tokens[..starts[depth]]) == starts[..depth]
   claim tokens[starts[depth]] is :plural(_) | :form(_)
 
-  blocks_after_next(tokens, end - 1)
   if depth < open_blocks(tokens[..end - 1]).size { blocks_around_each(tokens, end - 1, depth) }
 }
 
@@ -115,6 +111,4 @@ pub proof fn stack_after_next(tokens: [Token], at: Int) {
   }
 
   innermost_after_next(tokens, at)
-  blocks_after_next(tokens, at)
-  blocks_around_innermost(tokens, at)
 }

@@ -25,9 +25,6 @@ pub spec fn none_can_be(breach: Breach, tokens: [Token], end: Int, rules: Rules)
 pub proof fn avoids_with_next(breach: Breach, before: [Token], token: Token, rules: Rules) {
   claim avoids(breach, before + [token], rules)
     == (avoids(breach, before, rules) and not is_breach(breach, before, token, rules))
-
-  prove every at in 0..=before.size { (before + [token])[..at] == before[..at] }
-  prove (before + [token])[before.size] == token
 }
 
 proof fn all_avoid_with_next(breach: Breach, tokens: [Token], at: Int, rules: Rules) {
@@ -42,12 +39,9 @@ proof fn all_avoid_with_next(breach: Breach, tokens: [Token], at: Int, rules: Ru
 
   innermost_after_next(tokens, at)
   if readings.is_plain(tokens[at]) {
-    prove readings_to(tokens, at + 1).size == readings_to(tokens, at).size
     prove every index, before in readings_to(tokens, at) {
       avoids(breach, readings_to(tokens, at + 1)[index], rules)
         == (avoids(breach, before, rules) and not is_breach(breach, before, tokens[at], rules))
-    } by {
-      avoids_with_next(breach, before, tokens[at], rules)
     }
   }
 }
@@ -58,8 +52,6 @@ pub proof fn no_reading_breaks(breach: Breach, tokens: [Token], end: Int, rules:
   claim all_avoid(breach, tokens, end, rules)
 
   if end > 0 {
-    innermost_after_next(tokens, end - 1)
-    all_avoid_with_next(breach, tokens, end - 1, rules)
     no_reading_breaks(breach, tokens, end - 1, rules)
     if tokens[end - 1] is :form(_) | :form_end(_) {
       no_reading_breaks(breach, tokens, innermost(tokens, end - 1), rules)
@@ -95,7 +87,6 @@ pub proof fn tokens_decide(breach: Breach, tokens: [Token], rules: Rules) {
   claim none_can_be(breach, tokens, tokens.size, rules)
     == all_avoid(breach, tokens, tokens.size, rules)
 
-  none_open_at_end(tokens)
   if none_can_be(breach, tokens, tokens.size, rules) {
     no_reading_breaks(breach, tokens, tokens.size, rules)
   }

@@ -17,11 +17,7 @@ proof fn counts_are_right(reading: [Token], rules: Rules) {
 
   if reading.last() is some(last) {
     before = reading[..reading.size - 1]
-    prove reading == before + [last]
-    avoids_with_next(:empty, before, last, rules)
     counts_are_right(before, rules)
-    prove not validity.closes_empty(before, last, rules)
-    validity.unfilled_after_next(reading, reading.size - 1)
   }
 }
 

@@ -64,12 +64,6 @@ pub spec fn worst(measure: Measure, tokens: [Token], end: Int) -> Int {
   }
 }
 
-proof fn worse_stays_worse(measure: Measure, before: [Token], token: Token, limit: Int) {
-  require measured(measure, before) <= limit
-  claim measured(measure, before + [token]) == next(measure, measured(measure, before), token)
-  claim measured(measure, before + [token]) <= next(measure, limit, token)
-}
-
 pub proof fn is_the_worst(measure: Measure, tokens: [Token], end: Int) {
   require 0 <= end <= tokens.size
   decreases end
@@ -81,23 +75,10 @@ pub proof fn is_the_worst(measure: Measure, tokens: [Token], end: Int) {
     measured(measure, reading) == worst(measure, tokens, end)
   }
 
-  if end == 0 {
-    prove readings_to(tokens, 0)[0] == []
-    return
-  }
+  if end == 0 { return }
 
   at = end - 1
   is_the_worst(measure, tokens, at)
   if tokens[at] is :form(form) and form.plural < at { is_the_worst(measure, tokens, form.plural) }
   if tokens[at] is :form_end(start) and start < at { is_the_worst(measure, tokens, start) }
-  if is_plain(tokens[at]) {
-    prove readings_to(tokens, end).size == readings_to(tokens, at).size
-    prove every index, before in readings_to(tokens, at) {
-      measured(measure, readings_to(tokens, end)[index])
-          == next(measure, measured(measure, before), tokens[at])
-        and measured(measure, readings_to(tokens, end)[index]) <= worst(measure, tokens, end)
-    } by {
-      worse_stays_worse(measure, before, tokens[at], worst(measure, tokens, at))
-    }
-  }
 }

@@ -19,7 +19,6 @@ proof fn outer_wrappers_stay_open(tokens: [Token], end: Int) {
   if end > 0 {
     innermost_after_next(tokens, end - 1)
     mismatch_is_final(tokens, end)
-    prove not readings.crosses_edge(tokens, end - 1)
     outer_wrappers_stay_open(tokens, end - 1)
     if tokens[end - 1] is :form_end(start) | :plural_end(start) {
       outer_wrappers_stay_open(tokens, start)

@@ -59,9 +59,6 @@ proof fn inner_tokens_stay_inside(tokens: [Token], inside: Int, end: Int) {
 proof fn has_right_form(tokens: [Token], plural: Int, rule: PluralRule, numbers: Numbers) {
   require has_needed_forms(tokens, rule) and tokens.get(plural) is some(:plural(_))
   claim is_settled(tokens, plural, tokens.size, rule, numbers)
-
-  prove not readings.lacks_form(tokens, plural, :other, rule)
-  prove readings.has_form(tokens, plural, readings.right_label(tokens, plural, rule, numbers))
 }
 
 // Each plural has just one right form.
@@ -145,7 +142,6 @@ proof fn walk_is_right_so_far(tokens: [Token], end: Int, rule: PluralRule, numbe
     so_far == walked(tokens, end, rule, numbers) and readings_to(tokens, end).has(so_far)
   }
 
-  hidden_by_innermost(tokens, end, rule, numbers)
   if end == 0 { return }
   at = end - 1
   innermost_after_next(tokens, at)
@@ -154,7 +150,6 @@ proof fn walk_is_right_so_far(tokens: [Token], end: Int, rule: PluralRule, numbe
   walk_is_right_so_far(tokens, at, rule, numbers)
   start = innermost(tokens, at)
   if start >= 0 {
-    hidden_by_innermost(tokens, start, rule, numbers)
     walk_is_right_so_far(tokens, start, rule, numbers)
     if tokens[start] is :form(form) { settled_once(tokens, form.plural, rule, numbers) }
   }
@@ -165,8 +160,6 @@ pub proof fn walk_is_right(tokens: [Token], rule: PluralRule, numbers: Numbers) 
   claim walked(tokens, tokens.size, rule, numbers) == shown(tokens, tokens.size, rule, numbers)
   claim all_readings(tokens).has(shown(tokens, tokens.size, rule, numbers))
 
-  none_open_at_end(tokens)
-  hidden_by_innermost(tokens, tokens.size, rule, numbers)
   walk_is_right_so_far(tokens, tokens.size, rule, numbers)
 }
 

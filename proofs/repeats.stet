@@ -123,8 +123,6 @@ pub proof fn no_second_use(reading: [Token], rules: Rules) {
 
   if reading.last() is some(last) {
     before = reading[..reading.size - 1]
-    prove reading == before + [last]
-    avoids_with_next(:repeated, before, last, rules)
     no_second_use(before, rules)
   }
 }
@@ -156,6 +154,8 @@ pub proof fn repeats_unless_shut_off(name: Text, tokens: [Token], at: Int, rules
 
   innermost_after_next(tokens, at)
   latest_is_a_use(name, tokens, at)
+
+  // The latest use was no repeat, so no reading reaches it with the part already used.
   if latest >= 0 { worst_uses_decide(name, tokens, latest, rules) }
   latest_use_decides(name, tokens, latest, at)
   worst_uses_decide(name, tokens, at, rules)

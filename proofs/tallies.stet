@@ -127,7 +127,6 @@ proof fn last_tally_is_right(sought: Sought, tokens: [Token]) {
   claim (found is :always) == all_have(sought, tokens)
   claim if found is :sometimes(start) { is_form_without(sought, tokens, start) }
 
-  none_open_at_end(tokens)
   absent_is_nowhere(sought, tokens, tokens.size)
   always_is_everywhere(sought, tokens, tokens.size)
   blamed_form_lacks_it(sought, tokens, tokens.size)
@@ -137,11 +136,6 @@ proof fn last_tally_is_right(sought: Sought, tokens: [Token]) {
   } by {
     lack_is_measured(sought, reading)
   }
-}
-
-proof fn lacks_is_no_use(name: Text, tokens: [Token], from: Int, end: Int) {
-  require 0 <= from <= end <= tokens.size
-  claim lacks(:part(name), tokens, from, end) == (use_count(tokens[from..end], name) == 0)
 }
 
 pub proof fn tally_of_content(tokens: [Token]) {
@@ -167,18 +161,4 @@ pub proof fn tally_of_part(name: Text, tokens: [Token]) {
   }
 
   last_tally_is_right(:part(name), tokens)
-  lacks_is_no_use(name, tokens, 0, tokens.size)
-  prove every reading in all_readings(tokens) {
-    lacks(:part(name), reading, 0, reading.size) == (use_count(reading, name) == 0)
-  } by {
-    lacks_is_no_use(name, reading, 0, reading.size)
-  }
-
-  if found is :sometimes(start) {
-    prove every end in start..tokens.size {
-      lacks(:part(name), tokens, start, end) == (use_count(tokens[start..end], name) == 0)
-    } by {
-      lacks_is_no_use(name, tokens, start, end)
-    }
-  }
 }

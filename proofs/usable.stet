@@ -54,7 +54,6 @@ proof fn only_open_wrappers_matter(first: [Token], second: [Token], token: Token
 
   prove every name: Text { depth_after(first, name) == depth_after(second, name) } by {
     depth_counts_open(first, name)
-    depth_counts_open(second, name)
   }
 }
 
@@ -64,14 +63,11 @@ pub proof fn nesting_is_same_on_all(tokens: [Token], at: Int, rules: Rules) {
   claim can_be(:nested, tokens, at, rules) == not may_follow(tokens[..at], tokens[at], rules)
 
   same_wrappers_open(tokens, at)
-  validity.mismatch_is_final(tokens, at)
   prove every before in readings_to(tokens, at) {
     is_breach(:nested, before, tokens[at], rules) == not may_follow(tokens[..at], tokens[at], rules)
   } by {
     only_open_wrappers_matter(before, tokens[..at], tokens[at], rules)
   }
-
-  prove readings_to(tokens, at).has(readings_to(tokens, at)[0])
 }
 
 spec fn passes(reading: [Token], rules: Rules) -> Bool {
@@ -88,9 +84,6 @@ proof fn rules_as_breaches(reading: [Token], rules: Rules) {
   claim validity.keeps_rules(reading, rules) == passes(reading, rules)
 
   no_second_use(reading, rules)
-  prove avoids(:empty, reading, rules) == validity.fills_required(reading, rules)
-  prove avoids(:wordless, reading, rules) == validity.has_needed_words(reading, rules)
-  prove avoids(:nested, reading, rules) == validity.nests_as_allowed(reading, rules)
 }
 
 proof fn all_pass(tokens: [Token], rules: Rules) {

@@ -82,7 +82,6 @@ pub fn tokenize(source: Str) -> List<Token> fails Fault {
       block.start < tokens.size and block.is_form == (tokens[block.start] is not :plural(_))
     }
 
-    invariant readings.has_distinct_labels(tokens)
     invariant every earlier in tokens {
       if earlier is :form(form) { labels.has((form.plural, form.label)) }
     }
