@@ -139,46 +139,62 @@ left to you.
 
 ## What's proved
 
-The proofs about a translation start from the tags and text that were read from it. Of reading,
-it's only proved that one step returns text as it was written, apart from an escape's backslash, and
-records where a tag starts.
+The proofs about a translation start from the tags, plurals and text that were parsed from it. Of
+parsing, it's only proved that one step returns text as it was written, apart from an escape's
+backslash, and records where a tag or a plural starts, and that forms nest properly in plurals, with
+no label twice. A translation with no plural is its own only reading.
 
 - A declaration has just the names that you gave it, each with its own rules and element. It's
   refused only for an invalid or repeated name, or an undeclared one in `may_hold`, and the error
   has a name that's at fault in that way.
-- `check` accepts a translation that it can read if, and only if, all of these hold:
-  - It has only declared parts, each written as its own kind, and its tags pair up.
-  - It has every required part, and nothing repeats or nests unless that was allowed.
-  - It has visible text, a value or an object, and so does every use of a required wrapper.
-  - Every use of a wrapper that needs words holds a visible letter or digit of its text.
-- If it rejects a translation that it could read, the `problem` is one that the translation really
-  has, and any `position` is that of a tag that has it. For a wrapper that's never closed, that's
-  the opening tag of the innermost one that's still open at the end.
+- `check` accepts a translation that it can parse if, and only if, all of these hold:
+  - It has only declared parts, each written as its own kind. Its tags pair up, and none across a
+    form's edge.
+  - If it has plurals, a rule was found for its language, and each has `other` and that rule's forms.
+  - Every reading has every required part, and nothing in it repeats or nests unless that was allowed.
+  - Every reading has visible text, a value, a count or an object, and so does each use of a required
+    wrapper in it.
+  - In every reading, each use of a wrapper that needs words holds a visible letter or digit of its text.
+- If it rejects a translation that it could parse, the `problem` is one that the translation or one
+  of its readings really has, and any `position` is that of a tag, plural or form that has it. For a
+  wrapper that's never closed, that's the opening tag of the innermost one that's still open at the end.
 - `choose` returns the translation in the first language that `check` accepts, and fails only if
   there is none. It reports every rejection on the way, once and in order, and its failure has them
   all.
-- `render` builds each wrapper and object once, from the element that was declared for its name,
-  and builds no others, whatever the values are.
-- Its output has the translation's order, nesting and text, with nothing lost or added. Each value
-  is there as text, byte for byte. So a wrapper that needs words has them, whatever the values are.
-- It fails only if a declared value isn't given, or a name is given twice, and the error says which.
-- `check`, `choose` and `render` always end, and never panic. That includes reading a translation,
-  but not running out of memory.
+- Whatever the numbers are, `render` shows each plural's matching `=` form, or else the one that the
+  rule picks, or else `other`, and nothing from the rest. What it shows keeps all the rules above, so
+  no number makes a required link vanish.
+- It builds each wrapper and object that's shown once, from the element that was declared for its
+  name, and builds no others, whatever the values are.
+- Its output has that reading's order, nesting and text, with nothing lost or added. Each value and
+  count is there as text, byte for byte. So a wrapper that needs words has them, whatever you give.
+- It fails only if a declared value or count isn't given, a name is given twice, or a declared count
+  is negative, and the error says which.
+- If you declare no count, every translation with a plural is rejected, and the others are judged
+  and rendered whole.
+- `check`, `choose` and `render` always end, and never panic. That includes parsing a translation,
+  but not running out of memory, or a plural rule of your own.
 
-Generic code is proved with `Int` elements and the functions in proved.stet, which never fail.
+Generic code is proved with `Int` elements, the built-in functions for picking a form, and the
+functions in proved.stet, which never fail.
 
 ## What's only tested
 
-- How tags and escapes are read, and the reason and position for a mistake in them. The reader is
-  compared with a plain model on about 150,000 short strings.
+- How tags, plurals and escapes are parsed, which count a `#` stands for, and the reason and position
+  for a mistake in them. Outside plurals, the parser is compared with a plain model on about 150,000
+  short strings.
+- Which rule a language gets, including your own, and the forms that each built-in rule needs and
+  picks. Each language is compared with a plain model on about 3,600 numbers.
 - Which characters are visible, which are letters or digits, which can be in a name, and that
   invisible ones in a tag are ignored. Every character is tried in a link, both with and without
   `needs_words`, and every letter, digit and sign in a name.
-- Which problem is reported when there are several, and the words of each message.
+- Which problem is reported when there are several, which form is named when several lack a part,
+  and the words of each message.
 - The defaults for `occurs`, `may_hold` and `needs_words`, that `text` is given whole runs of text,
   and that your functions' failures are passed on.
 - The whole path from a translation to its output, which is compared with a plain model on 10,000
-  random translations.
-- That a translation with 200,000 tags, or 100,000 levels of them, is handled in good time. That
-  leaves out your own functions. Those above copy the HTML at each level, so they're slow on deep
-  nesting, which needs a wrapper that may hold itself.
+  random translations. Another 30,000, most with plurals, have their verdict, reason, position and
+  output compared with a model that checks each reading by itself.
+- That a translation with 200,000 tags, 100,000 plurals, or 100,000 levels of either, is handled in
+  good time. That leaves out your own functions. Those above copy the HTML at each level, so they're
+  slow on deep nesting, which needs a wrapper that may hold itself.
