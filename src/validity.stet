@@ -202,15 +202,6 @@ pub spec fn counts_unfilled(tokens: [Token], count: Int, rules: Rules) -> Bool {
   }
 }
 
-pub proof fn unfilled_after_next(tokens: [Token], at: Int) {
-  require 0 <= at < tokens.size
-  claim every name: Text {
-    is_unfilled(tokens[..at + 1], name)
-      == (is_tag(tokens[at], :open, name)
-        or (is_unfilled(tokens[..at], name) and not shows_something(tokens[at])))
-  }
-}
-
 // Whether the innermost `count` open wrappers have had no words, and all the others have.
 pub spec fn counts_wordless(tokens: [Token], count: Int) -> Bool {
   starts = open_starts(tokens)
