@@ -1,11 +1,11 @@
 // The checks ask of each token whether any way of reaching it breaks a rule. That's the same as
 // asking whether any whole reading does.
 
-import /src/checks { Rules }
-import /src/readings {
+import ../src/checks { Rules }
+import ../src/readings {
   Breach, all_readings, can_be, innermost, is_breach, is_later_form, is_nested, readings_to,
 }
-import /src/syntax { Token }
+import ../src/syntax { Token }
 import ./blocks { innermost_after_next, none_open_at_end }
 
 pub spec fn avoids(breach: Breach, reading: [Token], rules: Rules) -> Bool {

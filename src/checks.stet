@@ -1,13 +1,13 @@
 // Decides whether a translation's tokens keep the rules that the programmer declared.
 
 import unicode
-import /proofs/blocks { stack_after_next }
-import /proofs/breaches { none_can_be }
-import /proofs/content { worst_counts_decide }
-import /proofs/measures { worst }
-import /proofs/repeats
-import /proofs/tallies
-import /proofs/usable
+import ../proofs/blocks { stack_after_next }
+import ../proofs/breaches { none_can_be }
+import ../proofs/content { worst_counts_decide }
+import ../proofs/measures { worst }
+import ../proofs/repeats
+import ../proofs/tallies
+import ../proofs/usable
 import ./languages { PluralRule, PluralRules }
 import ./plurals { check_forms }
 import ./presence { always_used, presence_of }

@@ -1,7 +1,7 @@
 // Checks that each plural has the forms that its language needs, and picks the one for a number.
 
-import /proofs/blocks { innermost_after_next }
-import /proofs/picking { can_pick, walk_is_right, walked }
+import ../proofs/blocks { innermost_after_next }
+import ../proofs/picking { can_pick, walk_is_right, walked }
 import ./languages { Category, PluralRule, PluralRules, plural_rule }
 import ./problem { Fault }
 import ./readings { has_form }

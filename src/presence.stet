@@ -1,8 +1,8 @@
 // Finds what a translation's readings have in them. There can be far too many readings to try each,
 // so every function here passes over the tokens once.
 
-import /proofs/blocks { stack_after_next }
-import /proofs/tallies { lists_always, tally }
+import ../proofs/blocks { stack_after_next }
+import ../proofs/tallies { lists_always, tally }
 import ./checks { is_content }
 import ./readings { is_nested, open_blocks }
 import ./syntax { Token, end_block, form_at, is_first_form }
