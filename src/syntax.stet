@@ -128,7 +128,7 @@ fn read_token(edit input: Scanner, innermost: read Block?) -> Token fails Fault 
   // Text is just what was written, apart from the backslash of an escape.
   claim if succeeds and result is :text(text) {
     (old input.rest).bytes == text.bytes + input.rest.bytes
-      or (text is "<" | ">" | `{` | `}` | `\` | "#"
+      or ((text is "<" | ">" | `{` | `}` | `\` or (text == "#" and innermost is not none))
         and (old input.rest).bytes == ['\\'] + text.bytes + input.rest.bytes)
   }
 
