@@ -1,7 +1,9 @@
 # Notes
 
 ## Open questions
-None.
+- Should single spacing reach inside a value or a count's text? The ticket says that each run becomes
+  one space, but doesn't mention a value's own spacing, and rule 2 says that a value is shown as the
+  text that it is. So rule 2 wins, and the value `Ann  Lee` keeps both of its spaces.
 
 ## Rules that must always hold
 1. A translation never brings in an element that I didn't declare.
@@ -9,7 +11,7 @@ None.
 3. A translation that leaves out a required link is rejected whole, and I'm told why.
 4. Nothing nests or repeats unless I allowed it.
 5. A translation that keeps my rules is accepted, in whatever order it puts the parts, and is
-   rendered in that order with nothing lost.
+   rendered in that order with nothing lost, apart from the spacing that single spacing drops.
 6. A reader gets the first of their languages that has a usable translation.
 7. No translation, however broken, crashes or hangs my program.
 8. A wrapper that I said needs words never reaches a reader without any, whatever values I give.
@@ -20,6 +22,11 @@ None.
     the reader gets keeps all of my rules. No number makes a required link vanish.
 12. If I declare no count, plurals change nothing about which translations are accepted, or how
     they're rendered.
+13. Single spacing changes only spacing. Every other character and every element is there as it
+    would be without it, in the same order and nesting.
+14. A sentence that I haven't declared as single-spaced has all of its spacing as it was written.
+15. Single spacing changes nothing about which translations are accepted, or a rejection's reason
+    and position.
 
 ## Other rules
 - Spaces inside a tag or braces don't matter, except that an opening tag's name has to touch its
@@ -42,6 +49,8 @@ None.
 - A value or a count whose name wasn't declared as one is ignored, even a negative count, so several
   sentences can share one list. A name that's given twice is refused, even once as each.
 - A value is inserted byte for byte, with nothing put around it, even if it has a direction control.
+- Single spacing keeps the spacing in a value or a count's text, even at an end of the sentence. A run
+  that has some is left with just that, so `{title} Lee` with the title `Dr ` has one space.
 - A blank translation is rejected even if every part is optional, since catalogs use one to mean
   "not translated yet". Spaces, control characters, symbols that draw nothing and zero-width
   characters, even accents, are all blank.
