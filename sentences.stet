@@ -13,6 +13,7 @@ import ./src/plurals { Numbers, reading_for }
 import ./src/problem { Fault }
 import ./src/readings
 import ./src/reasons
+import ./src/spacing { with_single_spacing }
 import ./src/syntax { Token, is_name, tokenize }
 import ./src/validity
 
@@ -82,6 +83,7 @@ pub type Declaration<Element: Owned> {
   internal readonly rules: Frozen<Rules>,
   internal readonly elements: Frozen<Map<Text, Element>>,
   internal readonly plural_rules: Frozen<PluralRules>,
+  internal readonly single_spaced: Bool,
 }
   claim has_own_elements(@rules.value, @elements.value)
 
@@ -131,10 +133,15 @@ spec fn has_own_elements<Element: Owned>(rules: Rules, elements: Map<Text, Eleme
   }
 }
 
-// `plural_rules` has any rules of your own, by language. They win over the built-in ones.
+// Declares a sentence.
+//
+// - `plural_rules` has any rules of your own, by language. They win over the built-in ones.
+// - With `single_spaced`, each run of spaces, tabs and line breaks is rendered as one space, or as
+//   none at an end of the sentence. A value's own spacing is kept.
 pub fn Declaration.new(
   take parts: List<Part<Element>>,
   take plural_rules: Map<Text, PluralRule> = Map(),
+  single_spaced: Bool = false,
 ) -> Declaration<Element> fails DeclarationError {
   claim succeeds == is_well_formed(old parts)
   claim if fails error { is_true_of_parts(error, old parts) }
@@ -154,6 +161,7 @@ pub fn Declaration.new(
   }
 
   claim if succeeds { identical(result.plural_rules.value, old plural_rules) }
+  claim if succeeds { result.single_spaced == single_spaced }
 
   var rules = Map<Text, Rule>(), elements = Map<Text, Element>()
   for at, part in take parts {
@@ -188,6 +196,7 @@ pub fn Declaration.new(
     rules: Frozen.of(rules),
     elements: Frozen.of(elements),
     plural_rules: Frozen.of(plural_rules),
+    single_spaced,
   }
 }
 
@@ -345,6 +354,11 @@ pub fn Sentence.render<Element: Owned, Output: Owned, E>(
   tokens = if picked is some(reading) { reading[..] } else { @tokens[..] }
   proof shows_a_good_reading(self, given.numbers)
   prove tokens == @shown(given.numbers)
+  if @declaration.single_spaced {
+    spaced = with_single_spacing(tokens, given.texts)
+    return assemble(spaced, @declaration.elements.value, given.texts, text, element)
+  }
+
   assemble(tokens, @declaration.elements.value, given.texts, text, element)
 }
 

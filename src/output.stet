@@ -42,6 +42,6 @@ pub fn assemble<Element: Owned, Output: Owned, E>(
   siblings
 }
 
-fn look_up<T: Owned>(parts: Map<Text, T>, name: Str) -> read T {
+pub fn look_up<T: Owned>(parts: Map<Text, T>, name: Str) -> read T {
   parts.get(name) else panic("a checked translation names only declared parts")
 }
