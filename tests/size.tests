@@ -105,3 +105,27 @@ test "a very long name isn't copied for each #" {
   expect verdict("\{{name}, plural, other \{{"#".repeat(repeats)}}}")
     == "en, line 1, column 1: this sentence has no part named '{name}'"
 }
+
+// Returns all of the text in the output, and how many wrappers were built.
+fn single_spaced(source: Str) -> (Text, Int) {
+  parts = [wrapper("b", Element.bold, occurs: :any_number, may_hold: ["b"])]
+  sentence = Declaration(parts, single_spaced: true).check("en", source)
+  var words = ""
+  wrappers = sentence.render(
+    [],
+    text => {
+      words.add(text)
+      0
+    },
+    (_, inner) => inner.sum() + 1,
+  )
+
+  (words, wrappers.sum())
+}
+
+test "very many runs of spacing, or a very long or deep one, are single-spaced in good time" {
+  expect single_spaced("a \n".repeat(repeats) + "z") == ("a ".repeat(repeats) + "z", 0)
+  expect single_spaced("a" + " <b> </b>".repeat(repeats) + "z") == ("a z", repeats)
+  expect single_spaced("a" + "<b>".repeat(repeats) + " </b>".repeat(repeats) + "z")
+    == ("a z", repeats)
+}
