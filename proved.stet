@@ -1,7 +1,7 @@
 // The prover checks a function that takes closures only for the closures that it's given, so this
 // file gives it some. The package's users can't import it.
 
-part proofs/rendering, proofs/words
+part proofs/rendering, proofs/spaced, proofs/words
 
 import ./proofs/picking
 import ./sentences {
@@ -12,6 +12,7 @@ import ./src/checks { Rules }
 import ./src/output { assemble }
 import ./src/plurals { Numbers }
 import ./src/readings
+import ./src/spacing
 import ./src/syntax { Token, tokenize }
 import ./src/validity
 
@@ -104,6 +105,21 @@ pub fn elements_built(sentence: Sentence<Int>, values: [(Str, Str)], counts: [Co
     counts,
   )
 
+  spec given = arguments(values, counts, rules)
+  spec changed = sentence.changed_tokens(given)
+
+  prove if changed is some(tokens) {
+    built == tokens.filter_map(token => element_for(token, sentence.declaration))
+  }
+
+  prove if changed is none {
+    built == sentence.tokens.filter_map(token => element_for(token, sentence.declaration))
+  }
+
+  proof text_builds_nothing(sentence.shown(given.numbers), sentence.declaration)
+  proof text_builds_nothing(changed else sentence.tokens, sentence.declaration)
+  proof shows_a_good_reading(sentence, given.numbers)
+  proof each_tag_has_an_element(sentence.shown(given.numbers), sentence.declaration)
   built
 }
 
@@ -142,11 +158,14 @@ spec fn marks_for(token: Token, elements: Map<Text, Int>, values: Map<Text, Text
   }
 }
 
-// The output is the translation with the right form of each plural, in its order and nesting, with
-// nothing lost or added. Each tag has its own element, and each value or count is there as text.
+// Without single spacing, the output is the translation with the right form of each plural, in its
+// order and nesting, with nothing lost or added. Each tag has its own element, and each value or
+// count is there as text.
 pub proof fn renders_as_written(sentence: Sentence<Int>, values: [(Str, Str)], counts: [Count]) {
   spec elements = sentence.declaration.elements.value
   spec rules = sentence.declaration.rules.value
+
+  require not sentence.declaration.single_spaced
 
   claim if sentence.render<Marks, Failure>(
     values, text_marks, element_marks, counts,
@@ -159,6 +178,49 @@ pub proof fn renders_as_written(sentence: Sentence<Int>, values: [(Str, Str)], c
   if arguments(values, counts, rules) returns given {
     shows_a_good_reading(sentence, given.numbers)
     assembles_as_written(sentence.shown(given.numbers), elements, given.texts)
+  }
+}
+
+spec fn unspaced(marks: [Mark]) -> [Mark] {
+  marks.filter(mark => not (mark is :byte(byte) and spacing.is_spacing(byte)))
+}
+
+// Whether the output differs from the tokens only in spacing, and only in that of the translation's
+// own text, so that each value or count is still there byte for byte.
+spec fn is_respaced(
+  output: [Mark],
+  tokens: [Token],
+  elements: Map<Text, Int>,
+  values: Map<Text, Text>,
+) -> Bool {
+  unspaced(output) == unspaced(tokens.flat_map(token => marks_for(token, elements, values)))
+    and any spaced: List<Token> {
+      spacing.without_spacing(spaced) == spacing.without_spacing(tokens)
+        and output == spaced.flat_map(token => marks_for(token, elements, values))
+    }
+}
+
+// With single spacing, only the translation's own spacing differs from that output.
+pub proof fn changes_only_spacing(sentence: Sentence<Int>, values: [(Str, Str)], counts: [Count]) {
+  spec elements = sentence.declaration.elements.value
+  spec rules = sentence.declaration.rules.value
+
+  require sentence.declaration.single_spaced
+
+  claim if sentence.render<Marks, Failure>(
+    values, text_marks, element_marks, counts,
+  ) returns pieces {
+    arguments(values, counts, rules) returns given
+      and is_respaced(joined(pieces), sentence.shown(given.numbers), elements, given.texts)
+  }
+
+  if sentence.render<Marks, Failure>(values, text_marks, element_marks, counts) returns _
+      and arguments(values, counts, rules) returns given {
+    if sentence.changed_tokens(given) returns changed {
+      assembles_as_written(changed else sentence.tokens, elements, given.texts)
+      only_spacing_is_left_out(changed else sentence.tokens, elements, given.texts)
+      only_spacing_is_left_out(sentence.shown(given.numbers), elements, given.texts)
+    }
   }
 }
 

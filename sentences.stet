@@ -350,16 +350,34 @@ pub fn Sentence.render<Element: Owned, Output: Owned, E>(
   counts: [Count] = [],
 ) -> List<Output> fails ValueError | E {
   given = arguments(values, counts, @declaration.rules.value)
-  picked = @plural_rule.map(rule => reading_for(@tokens, rule, given.numbers))
-  tokens = if picked is some(reading) { reading[..] } else { @tokens[..] }
-  proof shows_a_good_reading(self, given.numbers)
-  prove tokens == @shown(given.numbers)
-  if @declaration.single_spaced {
-    spaced = with_single_spacing(tokens, given.texts)
-    return assemble(spaced, @declaration.elements.value, given.texts, text, element)
+  changed = @changed_tokens(given)
+  tokens = if changed is some(reading) { reading[..] } else { @tokens[..] }
+  assemble(tokens, @declaration.elements.value, given.texts, text, element)
+}
+
+// Picks each plural's form, and then applies any single spacing. This is none if there's neither,
+// so that an ordinary sentence isn't copied.
+internal fn Sentence.changed_tokens(self, given: Arguments) -> List<Token>? {
+  spec rules = @declaration.rules.value
+  spec shown = @shown(given.numbers)
+
+  proved require given.covers(rules)
+  claim never panics
+
+  spec tokens = result else @tokens
+
+  claim if not @declaration.single_spaced { tokens == shown }
+  claim spacing.without_spacing(tokens) == spacing.without_spacing(shown)
+  claim spacing.parts_in(tokens) == spacing.parts_in(shown)
+  claim validity.is_paired(tokens)
+  claim every token in tokens {
+    readings.is_plain(token) and validity.is_declared(token, rules)
   }
 
-  assemble(tokens, @declaration.elements.value, given.texts, text, element)
+  proof shows_a_good_reading(self, given.numbers)
+  picked = @plural_rule.map(rule => reading_for(@tokens, rule, given.numbers))
+  if not @declaration.single_spaced { return picked }
+  with_single_spacing(picked else @tokens, given.texts)
 }
 
 // What's left of the translation once each plural is replaced by the right form for its number.
@@ -390,6 +408,13 @@ internal proof fn shows_a_good_reading<Element: Owned>(
 
 // The text of each value and count, and the number of each count.
 internal data Arguments { texts: Map<Text, Text>, numbers: Numbers }
+
+internal spec fn Arguments.covers(self, rules: Rules) -> Bool {
+  every name, rule in rules {
+    (rule.kind is not :value | :count or @texts.has(name))
+      and (rule.kind is not :count or @numbers.has(name))
+  }
+}
 
 internal spec fn are_good_arguments(values: [(Str, Str)], counts: [Count], rules: Rules) -> Bool {
   gives_each_once(values, rules) and has_new_names(counts, values) and every name, rule in rules {
@@ -435,6 +460,7 @@ internal fn arguments(values: [(Str, Str)], counts: [Count], rules: Rules) -> Ar
     fails ValueError {
   claim succeeds == are_good_arguments(values, counts, rules)
   claim if fails error { is_true_of_arguments(error, values, counts, rules) }
+  claim if succeeds { result.covers(rules) }
   claim if succeeds {
     every pair in values { result.texts.get(pair.0) == pair.1 }
   }

@@ -72,6 +72,11 @@ pub fn check_forms(tokens: [Token], language: Str, own: PluralRules) -> PluralRu
 // It goes backward, since the end of a form leads to its start, and a form to its plural's start.
 pub fn reading_for(tokens: [Token], rule: PluralRule, numbers: Numbers) -> List<Token> {
   proved require can_pick(tokens, rule)
+  proved require every token in tokens {
+    if token is :plural(count) { numbers.has(count.name.value) }
+  }
+
+  claim never panics
   claim result == readings.shown(tokens, tokens.size, rule, numbers)
 
   proof walk_is_right(tokens, rule, numbers)

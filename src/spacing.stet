@@ -2,6 +2,7 @@
 
 import ./output { look_up }
 import ./syntax { Token }
+import ./validity
 
 const spacing = ascii_set(" \t\r\n")
 
@@ -14,18 +15,78 @@ data Edges { starts_spaced: Bool = false, ends_spaced: Bool = false }
 // A gap's index, and how many wrappers it's inside.
 data Gap { at: Size, depth: Int }
 
+pub spec fn is_spacing(byte: u8) -> Bool { byte is ' ' | '\t' | '\r' | '\n' }
+
+// What single spacing has to leave alone: each other byte of text, and each tag, value and count.
+pub spec type Kept = byte(u8) | part(Token)
+
+pub spec fn kept_bytes(bytes: [u8]) -> [Kept] {
+  bytes.filter(byte => not is_spacing(byte)).map(byte => Kept.byte(byte))
+}
+
+pub spec fn kept_of(token: Token) -> [Kept] {
+  if token is :text(text) { kept_bytes(text.bytes) } else { [Kept.part(token)] }
+}
+
+pub spec fn without_spacing(tokens: [Token]) -> [Kept] { tokens.flat_map(token => kept_of(token)) }
+
+pub spec fn parts_in(tokens: [Token]) -> [Token] { tokens.filter(token => token is not :text(_)) }
+
+proof fn trimming_drops_only_spacing(bytes: [u8], start: Int) {
+  require 0 <= start <= bytes.size and every at in 0..start { is_spacing(bytes[at]) }
+  claim kept_bytes(bytes[start..]) == kept_bytes(bytes)
+
+  if start > 0 {
+    trimming_drops_only_spacing(bytes, start - 1)
+    prove bytes[start - 1..] == [bytes[start - 1]] + bytes[start..]
+  }
+}
+
+proof fn pairing_ignores_text(tokens: [Token]) {
+  claim validity.open_after(tokens) == validity.open_after(parts_in(tokens))
+
+  if tokens.size > 0 { pairing_ignores_text(tokens[..tokens.size - 1]) }
+}
+
 // This changes only the translation's own text, since a value is shown as the text that it is.
 pub fn with_single_spacing(tokens: [Token], values: Map<Text, Text>) -> List<Token> {
+  proved require every token in tokens { has_role(token, values) }
+  claim never panics
+  claim without_spacing(result) == without_spacing(tokens)
+  claim parts_in(result) == parts_in(tokens)
+  claim every token in result { token is :text(_) or tokens.has(token) }
+  claim validity.is_paired(result) == validity.is_paired(tokens)
+
   var spaced = with_gaps(tokens)
   roles = spaced.map(token => role_of(token, values))
-  for at in gaps_to_fill(roles) { spaced[at] = :text(" ") }
+  for at in gaps_to_fill(roles) {
+    invariant without_spacing(spaced) == without_spacing(tokens)
+    invariant parts_in(spaced) == parts_in(tokens)
+    invariant spaced.size == roles.size and every gap, role in roles {
+      if role is :gap {
+        spaced[gap] is :text(text) and kept_bytes(text.bytes).size == 0
+      }
+    }
+
+    spaced[at] = :text(" ")
+  }
+
+  proof pairing_ignores_text(tokens)
+  proof pairing_ignores_text(spaced)
   spaced
 }
 
 // Splits each text into words, with an empty text in place of each stretch of spacing.
 fn with_gaps(tokens: [Token]) -> List<Token> {
+  claim without_spacing(result) == without_spacing(tokens)
+  claim parts_in(result) == parts_in(tokens)
+  claim every token in result { token is :text(_) or tokens.has(token) }
+
   var split = List<Token>()
-  for token in tokens {
+  for at, token in tokens {
+    invariant without_spacing(split) == without_spacing(tokens[..at])
+    invariant parts_in(split) == parts_in(tokens[..at])
+
     if token is :text(text) { add_words(edit split, text) } else { split.push(token) }
   }
 
@@ -33,12 +94,33 @@ fn with_gaps(tokens: [Token]) -> List<Token> {
 }
 
 fn add_words(edit split: List<Token>, text: Str) {
+  claim without_spacing(split) == without_spacing(old split) + kept_bytes(text.bytes)
+  claim parts_in(split) == parts_in(old split)
+
   var rest = text
   while not rest.is_empty() {
+    invariant without_spacing(split) + kept_bytes(rest.bytes)
+      == without_spacing(old split) + kept_bytes(text.bytes)
+    invariant parts_in(split) == parts_in(old split)
+    decreases rest.size
+
     (word, after) = rest.cut_in(spacing)
     if not word.is_empty() { split.push(:text(word)) }
-    rest = (after else return).trim_start_chars(spacing)
+    more = after else return
+    prove kept_bytes(rest.bytes) == kept_bytes(word.bytes) + kept_bytes(more.bytes)
+    proof trimming_drops_only_spacing(more.bytes, more.bytes.skip(0, spacing))
+    rest = more.trim_start_chars(spacing)
+    prove kept_bytes(rest.bytes) == kept_bytes(more.bytes)
     split.push(:text(""))
+  }
+}
+
+pub spec fn has_role(token: Token, values: Map<Text, Text>) -> Bool {
+  match token {
+    :text(_) => true
+    :number(count) => values.has(count.name.value)
+    :tag(tag) => tag.form is not :value or values.has(tag.name)
+    else => false
   }
 }
 
@@ -65,8 +147,13 @@ fn role_of_value(text: Str) -> Role {
 // Picks the first of the outermost gaps in each run. A run gets none if it's at an end of the
 // sentence, or already has a value's own spacing.
 fn gaps_to_fill(roles: [Role]) -> List<Size> {
+  claim every at in result { at < roles.size and roles[at] is :gap }
+
   var picked = List<Size>(), depth = 0, follows_word = false, best: Gap? = none
   for at, role in roles {
+    invariant every gap in picked { gap < at and roles[gap] is :gap }
+    invariant if best is some(gap) { gap.at < at and roles[gap.at] is :gap }
+
     match role {
       :open => depth += 1
       :close => depth -= 1
