@@ -144,15 +144,82 @@ fn role_of_value(text: Str) -> Role {
   :content(Edges { starts_spaced: spacing.has(first), ends_spaced: spacing.has(last) })
 }
 
+spec fn depth_at(roles: [Role], at: Int) -> Int {
+  require 0 <= at <= roles.size
+
+  roles[..at].count(role => role is :open) - roles[..at].count(role => role is :close)
+}
+
+// Whether a run starts straight after a word, and carries on at least as far as `end`.
+spec fn follows_word_to(roles: [Role], start: Int, end: Int) -> Bool {
+  0 < start <= end <= roles.size
+    and roles[start - 1] is :content(edges)
+    and not edges.ends_spaced
+    and every at in start..end { roles[at] is not :content(_) }
+}
+
+spec fn is_between_words(roles: [Role], start: Int, end: Int) -> Bool {
+  follows_word_to(roles, start, end)
+    and roles.get(end) is some(:content(edges))
+    and not edges.starts_spaced
+}
+
+spec fn is_first_outermost(roles: [Role], start: Int, end: Int, at: Int) -> Bool {
+  0 <= start <= at < end <= roles.size and roles[at] is :gap and every other in start..end {
+    if roles[other] is :gap { (depth_at(roles, at), at) <= (depth_at(roles, other), other) }
+  }
+}
+
+spec fn stays_apart(roles: [Role], start: Int, end: Int, picked: [Size]) -> Bool {
+  (every at in start..end { roles.get(at) is not some(:gap) })
+    or any at in picked { start <= at < end }
+}
+
+spec fn gets_space(roles: [Role], at: Int) -> Bool {
+  any start in 0..=at {
+    any end in at..roles.size {
+      is_between_words(roles, start, end) and is_first_outermost(roles, start, end, at)
+    }
+  }
+}
+
 // Picks the first of the outermost gaps in each run. A run gets none if it's at an end of the
 // sentence, or already has a value's own spacing.
 fn gaps_to_fill(roles: [Role]) -> List<Size> {
   claim every at in result { at < roles.size and roles[at] is :gap }
+  claim every at in result { gets_space(roles, at) }
 
+  // Two words that had spacing between them never run together.
+  claim every start in 0..roles.size {
+    every end in start..roles.size {
+      if is_between_words(roles, start, end) { stays_apart(roles, start, end, result) }
+    }
+  }
+
+  spec var run_start = 0
   var picked = List<Size>(), depth = 0, follows_word = false, best: Gap? = none
   for at, role in roles {
     invariant every gap in picked { gap < at and roles[gap] is :gap }
-    invariant if best is some(gap) { gap.at < at and roles[gap.at] is :gap }
+    invariant every gap in picked { gets_space(roles, gap) }
+    invariant depth == depth_at(roles, at)
+    invariant 0 <= run_start <= at and (run_start == 0 or roles[run_start - 1] is :content(_))
+    invariant every other in run_start..at { roles[other] is not :content(_) }
+    invariant follows_word == follows_word_to(roles, run_start, at)
+    invariant if best is some(gap) {
+      follows_word
+        and is_first_outermost(roles, run_start, at, gap.at)
+        and gap.depth == depth_at(roles, gap.at)
+    }
+
+    invariant if best is none and follows_word {
+      every other in run_start..at { roles[other] is not :gap }
+    }
+
+    invariant every start in 0..at {
+      every end in start..at {
+        if is_between_words(roles, start, end) { stays_apart(roles, start, end, picked) }
+      }
+    }
 
     match role {
       :open => depth += 1
@@ -163,7 +230,13 @@ fn gaps_to_fill(roles: [Role]) -> List<Size> {
         if is_best { best = Gap { at, depth } }
       }
       :content(edges) => {
-        if best is some(gap) and not edges.starts_spaced { picked.push(gap.at) }
+        if best is some(gap) and not edges.starts_spaced {
+          prove is_between_words(roles, run_start, at)
+          prove gets_space(roles, gap.at)
+          picked.push(gap.at)
+        }
+
+        spec run_start = at + 1
         best = none
         follows_word = not edges.ends_spaced
       }
