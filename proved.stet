@@ -176,7 +176,6 @@ pub proof fn renders_as_written(sentence: Sentence<Int>, values: [(Str, Str)], c
   }
 
   if arguments(values, counts, rules) returns given {
-    shows_a_good_reading(sentence, given.numbers)
     assembles_as_written(sentence.shown(given.numbers), elements, given.texts)
   }
 }
@@ -219,7 +218,6 @@ pub proof fn changes_only_spacing(sentence: Sentence<Int>, values: [(Str, Str)],
     if sentence.changed_tokens(given) returns changed {
       assembles_as_written(changed else sentence.tokens, elements, given.texts)
       only_spacing_is_left_out(changed else sentence.tokens, elements, given.texts)
-      only_spacing_is_left_out(sentence.shown(given.numbers), elements, given.texts)
     }
   }
 }

@@ -43,9 +43,6 @@ proof fn only_spacing_is_left_out(
     if last is :text(text) {
       only_spacing_is_left_out_of_text(text.bytes, elements, values)
     }
-
-    prove unspaced(marks_for(last, elements, values))
-      == spacing.kept_of(last).flat_map(kept => marks_kept(kept, elements, values))
   }
 }
 

@@ -36,10 +36,7 @@ proof fn trimming_drops_only_spacing(bytes: [u8], start: Int) {
   require 0 <= start <= bytes.size and every at in 0..start { is_spacing(bytes[at]) }
   claim kept_bytes(bytes[start..]) == kept_bytes(bytes)
 
-  if start > 0 {
-    trimming_drops_only_spacing(bytes, start - 1)
-    prove bytes[start - 1..] == [bytes[start - 1]] + bytes[start..]
-  }
+  if start > 0 { trimming_drops_only_spacing(bytes, start - 1) }
 }
 
 proof fn pairing_ignores_text(tokens: [Token]) {
@@ -83,10 +80,7 @@ fn with_gaps(tokens: [Token]) -> List<Token> {
   claim every token in result { token is :text(_) or tokens.has(token) }
 
   var split = List<Token>()
-  for at, token in tokens {
-    invariant without_spacing(split) == without_spacing(tokens[..at])
-    invariant parts_in(split) == parts_in(tokens[..at])
-
+  for token in tokens {
     if token is :text(text) { add_words(edit split, text) } else { split.push(token) }
   }
 
@@ -101,7 +95,6 @@ fn add_words(edit split: List<Token>, text: Str) {
   while not rest.is_empty() {
     invariant without_spacing(split) + kept_bytes(rest.bytes)
       == without_spacing(old split) + kept_bytes(text.bytes)
-    invariant parts_in(split) == parts_in(old split)
     decreases rest.size
 
     (word, after) = rest.cut_in(spacing)
@@ -199,8 +192,6 @@ fn gaps_to_fill(roles: [Role]) -> List<Size> {
   spec var run_start = 0
   var picked = List<Size>(), depth = 0, follows_word = false, best: Gap? = none
   for at, role in roles {
-    invariant every gap in picked { gap < at and roles[gap] is :gap }
-    invariant every gap in picked { gets_space(roles, gap) }
     invariant depth == depth_at(roles, at)
     invariant 0 <= run_start <= at and (run_start == 0 or roles[run_start - 1] is :content(_))
     invariant every other in run_start..at { roles[other] is not :content(_) }
@@ -230,11 +221,7 @@ fn gaps_to_fill(roles: [Role]) -> List<Size> {
         if is_best { best = Gap { at, depth } }
       }
       :content(edges) => {
-        if best is some(gap) and not edges.starts_spaced {
-          prove is_between_words(roles, run_start, at)
-          prove gets_space(roles, gap.at)
-          picked.push(gap.at)
-        }
+        if best is some(gap) and not edges.starts_spaced { picked.push(gap.at) }
 
         spec run_start = at + 1
         best = none
