@@ -120,11 +120,41 @@ rule = PluralRule { forms: [:one], pick: turkish }
 inbox = Declaration(parts, plural_rules: Map.of_pairs([("tr", rule)]))
 ```
 
+## Single spacing
+
+A translation's spacing is normally rendered as it was written, and an empty value or form can leave
+two spaces. Where a reader would see that, as in a notification, ask for single spacing:
+
+```stet
+greeting = Declaration<Element>(
+  [wrapper("terms", :link("/terms")), value("title"), value("name")],
+  single_spaced: true,
+)
+
+sentence = greeting.check("en", "Dear \{title} \{name},\n  read <terms> our terms </terms>\n")
+pieces = sentence.render([("title", ""), ("name", "Ann")], text_html, element_html)
+```
+
+That's `Dear Ann, read <a href='/terms'>our terms</a>`.
+
+- Spacing is the ordinary space, the tab, the carriage return and the line feed, and nothing else.
+  Each run of it becomes one space, or none at the start or end of the sentence.
+- A run carries on across the edge of a form or a wrapper, and across anything that's empty. An
+  object ends it, as a word does.
+- The space takes the place of the run's character that's inside the fewest wrappers, or the first
+  of those. A wrapper that's left with nothing inside is still built.
+- **The spacing in a value or a count's text is never changed,** so tidy those yourself. A run that
+  has some of it is left with just that, so `{title} Lee` with the title `Dr ` has one space.
+- Checking is the same, and a rejection's position is in the translation as it was written.
+
+**It works alike in every language,** so a line break becomes a space even in Japanese, which has no
+spaces between its words.
+
 ## Calls
 
 | Call | What it does | It fails with |
 |-|-|-|
-| `Declaration<Element>(parts, plural_rules)` | Declares a sentence. The rules are optional. | `DeclarationError` |
+| `Declaration<Element>(parts, plural_rules, single_spaced)` | Declares a sentence. The last two are optional. | `DeclarationError` |
 | `declaration.check(language, source)` | Returns a `Sentence` if the translation is usable. Use it to test a whole catalog before you ship. | `Rejection`, which has the `language`, the `problem` and any `position` |
 | `declaration.choose(languages, translation_for, report)` | Returns the first usable translation, and calls `report` for each rejected one before it. `sentence.language` says which it is. | `NoUsableTranslation` |
 | `sentence.render(values, text, element, counts)` | Returns a list of whatever your two functions build, such as HTML, view nodes or text. Leave out `counts` if you declared none. | `ValueError`, if a declared value or count isn't given, a name is given twice, or a count is negative |
@@ -166,8 +196,12 @@ no label twice. A translation with no plural is its own only reading.
   no number makes a required link vanish.
 - It builds each wrapper and object that's shown once, from the element that was declared for its
   name, and builds no others, whatever the values are.
-- Its output has that reading's order, nesting and text, with nothing lost or added. Each value and
+- Without single spacing, its output has that reading's order, nesting and text, with nothing lost or
+  added. With it, only the spacing in the translation's own text can differ. Either way, each value and
   count is there as text, byte for byte. So a wrapper that needs words has them, whatever you give.
+- Single spacing picks one place for each run's space, the first of those inside the fewest wrappers.
+  It picks none for a run at an end of the sentence, or one that has a value's spacing. Telling where
+  the spacing, words and wrappers are, and writing a space in each picked place, are only tested.
 - It fails only if a declared value or count isn't given, a name is given twice, or a declared count
   is negative, and the error says which.
 - If you declare no count, every translation with a plural is rejected, and the others are judged
@@ -190,11 +224,14 @@ functions in proved.stet, which never fail.
   `needs_words`, and every letter, digit and sign in a name.
 - Which problem is reported when there are several, which form is named when several lack a part,
   and the words of each message.
-- The defaults for `occurs`, `may_hold` and `needs_words`, that `text` is given whole runs of text,
-  and that your functions' failures are passed on.
+- The defaults for `occurs`, `may_hold`, `needs_words` and `single_spaced`, that `text` is given whole
+  runs of text and never an empty one, and that your functions' failures are passed on.
+- That a single-spaced sentence's output has just the right spaces. About 400,000 short translations
+  are checked with and without it, and those that are accepted are compared with a plain model.
 - The whole path from a translation to its output, which is compared with a plain model on 10,000
   random translations. Another 30,000, most with plurals, have their verdict, reason, position and
   output compared with a model that checks each reading by itself.
 - That a translation with 200,000 tags, 100,000 plurals, or 100,000 levels of either, is handled in
-  good time. That leaves out your own functions. Those above copy the HTML at each level, so they're
-  slow on deep nesting, which needs a wrapper that may hold itself.
+  good time, as is single spacing for 200,000 runs. That leaves out your own functions. Those above
+  copy the HTML at each level, so they're slow on deep nesting, which needs a wrapper that may hold
+  itself.
