@@ -169,10 +169,9 @@ left to you.
 
 ## What's proved
 
-The proofs about a translation start from the tags, plurals and text that were parsed from it. Of
-parsing, it's only proved that one step returns text as it was written, apart from an escape's
-backslash, and records where a tag or a plural starts, and that forms nest properly in plurals, with
-no label twice. A translation with no plural is its own only reading.
+These rules start from the tags, plurals and text that were parsed from a translation. That they're
+parsed correctly is mostly only tested. A *reading* is a translation with one form taken from each
+plural, or the whole of it if it has none.
 
 - A declaration has just the names that you gave it, each with its own rules and element. It's
   refused only for an invalid or repeated name, or an undeclared one in `may_hold`, and the error
@@ -185,38 +184,43 @@ no label twice. A translation with no plural is its own only reading.
   - Every reading has visible text, a value, a count or an object, and so does each use of a required
     wrapper in it.
   - In every reading, each use of a wrapper that needs words holds a visible letter or digit of its text.
-- If it rejects a translation that it could parse, the `problem` is one that the translation or one
-  of its readings really has, and any `position` is that of a tag, plural or form that has it. For a
-  wrapper that's never closed, that's the opening tag of the innermost one that's still open at the end.
+- If `check` rejects a translation that it could parse, the `problem` is real, and any `position` is
+  that of a tag, plural or form that has it. If wrappers are still open at the end, it's the
+  innermost one's opening tag.
 - `choose` returns the translation in the first language that `check` accepts, and fails only if
   there is none. It reports every rejection on the way, once and in order, and its failure has them
   all.
 - Whatever the numbers are, `render` shows each plural's matching `=` form, or else the one that the
   rule picks, or else `other`, and nothing from the rest. What it shows keeps all the rules above, so
   no number makes a required link vanish.
-- It builds each wrapper and object that's shown once, from the element that was declared for its
-  name, and builds no others, whatever the values are.
-- Without single spacing, its output has that reading's order, nesting and text, with nothing lost or
-  added. With it, only the spacing in the translation's own text can differ. Either way, each value and
-  count is there as text, byte for byte. So a wrapper that needs words has them, whatever you give.
-- Single spacing picks one place for each run's space, the first of those inside the fewest wrappers.
-  It picks none for a run at an end of the sentence, or one that has a value's spacing. Telling where
-  the spacing, words and wrappers are, and writing a space in each picked place, are only tested.
-- It fails only if a declared value or count isn't given, a name is given twice, or a declared count
-  is negative, and the error says which.
+- `render` builds each wrapper and object in that reading once, from the element that was declared
+  for its name, and builds no others, whatever the values are.
+- Without single spacing, the output has that reading's order, nesting and text, with nothing lost or
+  added. With it, only the spacing in the translation's own text can differ.
+- Each value and count is shown as text, byte for byte. A wrapper that needs words has them, whatever
+  values you give.
+- Single spacing turns each run into one space, at the first place that's inside the fewest wrappers.
+  It adds none at an end of the sentence, or beside a value's own spacing. Only that choice of place
+  is proved. Finding the runs, dropping them and writing the spaces are only tested.
+- `render` fails only if a declared value or count isn't given, a name is given twice, or a declared
+  count is negative, and the error says which.
 - If you declare no count, every translation with a plural is rejected, and the others are judged
   and rendered whole.
 - `check`, `choose` and `render` always end, and never panic. That includes parsing a translation,
-  but not running out of memory, or a plural rule of your own.
+  but not running out of memory.
 
-Generic code is proved with `Int` elements, the built-in functions for picking a form, and the
-functions in proved.stet, which never fail.
+The proofs don't cover your own code. They use `Int` elements, the built-in plural rules, and
+stand-ins for your functions that never fail, which are in proved.stet. So plurals that use a rule of
+your own are only tested.
 
 ## What's only tested
 
 - How tags, plurals and escapes are parsed, which count a `#` stands for, and the reason and position
   for a mistake in them. Outside plurals, the parser is compared with a plain model on about 150,000
-  short strings.
+  short strings. It's proved that forms nest properly, with no label twice, and that the step that
+  reads one piece gets its text, or the start of its tag or plural, right. That the pieces are all
+  kept, in order, is only tested.
+- Where a form's label starts, and how a position is counted in lines and columns.
 - Which rule a language gets, including your own, and the forms that each built-in rule needs and
   picks. Each language is compared with a plain model on about 3,600 numbers.
 - Which characters are visible, which are letters or digits, which can be in a name, and that
