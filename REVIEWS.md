@@ -41,3 +41,66 @@ You've already chosen to keep these three, and they still happen:
   with an empty title gives `Read []now`.
 - A near miss of an optional part's tag, such as `＜icon/＞`, is shown to the reader as text.
 - A value's direction control, such as U+202E, is passed on with nothing around it.
+
+## 2027-01-08, a second look
+
+**One bug found.** No wrong verdict, position or output turned up.
+
+### Bug: a program that uses the package can't be released
+- **Input.** Make a project with `stet new app tool`, remove its sample rules and tests, and add the
+  package as README.md says. Put README.md's first example in src/main.stet, unchanged, and run
+  `stet release`. So little as this does it too:
+
+      import local/sentences { Declaration }
+
+      fn main() {
+        Console.print(Declaration<Int>([]).check("en", "Hi").language)
+      }
+
+- **The right answer** is a release. SPEC.md asks for a package that other programs import, and
+  `stet release` is how they ship. Neither program has a claim or a `must` line of its own.
+- **What it did.** README.md's example runs and prints the right text, but no release is built:
+
+      deps/local.sentences/sentences.stet:364: not proved: the proof obligation on
+      proofs/tallies.stet:163 isn't proved.
+        It couldn't prove `name.size <= 1 << 48` for `:part(name)` (proofs/tallies.stet:163).
+      release: FAILED: the claim at deps/local.sentences/sentences.stet:364 isn't proved.
+
+  The short program gets the same for line 210. All seven programs that I tried to release with this
+  version failed, and one was a web page. `stet prove` in the caller fails too, even with `--thorough`.
+- **The package's own checks don't show it.** `stet release` passes in the package's folder, and so
+  does `stet prove deps` in the caller's, after which the caller's release still fails. With today's
+  toolchain, a small caller releases with the package as of ea367e8, before plurals, and fails as of
+  c1fe03b, after them.
+- **Try an own plural rule as well, once that's mended.** A caller whose `pick` had a guard,
+  `picks[n % picks.size]`, was also refused at src/plurals.stet:74, since it might divide by zero.
+  README.md doesn't say that a rule has to be proved not to panic. Its `turkish` rule added no error.
+
+### What else was tried
+- 60,000 calls of `choose`, with repeated and untranslated languages, own plural rules, and damaged
+  translations, against a new model that reads the raw text and lists every reading. All 109,844
+  reports matched in words, line and column, as did each failure's message and 29,418 outputs.
+- Every set of labels in each built-in language, with the numbers 0 to 229. Every character of
+  Unicode 14, but for private ones and `< > { } \`, alone in a link, with and without `needs_words`.
+- One sentence and one declaration shared by 400,000 calls on several cores, 200 tasks that wait inside
+  `text`, a render inside a render, and a sentence's output as another's value.
+- A web page that draws the pieces as views, in the simulated browser, with counts above 2^53.
+- 200,000 rejected languages, unused values, own rules or counts. None took over about a second.
+- About 55 cases by hand: Windows paths, HTML entities, ICU quoting, odd line ends, decomposed
+  names, and mistakes in declarations, values and counts.
+
+### For the owner to decide
+These follow the rules as they're written, and the first three reach a reader with no report.
+
+1. **Should a `#` that's part of a word be the count?** In a form, for 5, `It&#39;s` shows `It&539;s`,
+   `C#` shows `C5`, `#general` shows `5general`, and ICU's quoted `'#'` shows `'5'`.
+2. **Should fr use `many` for millions?** With `many {# de fichiers} other {# fichiers}`, 1000000
+   shows `1000000 fichiers`. A translator's tool that follows CLDR asks for that form, and it's
+   accepted but never shown.
+3. **Should an invisible character end a run of spacing?** Single-spaced, a direction mark between
+   two spaces leaves both, and a byte order mark before a first line break leaves a leading space.
+4. **Where is a translation that stops in a label reported?** NOTES.md says that one that ends inside
+   a plural is reported at its `{`, and also that a mistake is reported where a label should be.
+   `{n, plural, one {a} oth` gets the second, at column 21. The reason given is true.
+5. **Should a `Declaration` be allowed as a `const`?** The compiler refuses one, so a program has to
+   build it and pass it around. README.md doesn't say either way.
