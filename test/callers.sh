@@ -31,3 +31,82 @@ expect_released() (
 first_example() { example 'fn main'; }
 
 expect_released first_example "$(sed -n '/^    rejected/,/^$/s/^    //p' README.md)"
+
+only_checking() {
+  cat <<'END'
+import local/sentences { Declaration, wrapper }
+
+fn main() {
+  Console.print(Declaration<Int>([wrapper("terms", 1)]).check("en", "<terms>Hi</terms>").language)
+}
+END
+}
+
+expect_released only_checking en
+
+# Prints a function named $1 that runs the statements on standard input, and shows their `pieces`.
+showing() {
+  printf '\nfn %s() {\n' "$1"
+  sed 's/^./  &/'
+  printf '  html: Html = "{pieces}"\n  Console.print(html.text())\n}\n'
+}
+
+other_examples() {
+  first_example | sed -e '/^const catalog/,/^$/d' -e '/^fn main/,$d' \
+    -e 's/{ Declaration, object,/{ Category, Count, Declaration, PluralRule, count,/'
+  example 'fn turkish' | grep '^fn'
+  example 'counts = ' | showing plurals
+  {
+    echo 'parts = [count<Element>("n")]'
+    example 'fn turkish' | grep -v '^fn'
+    echo 'sentence = inbox.check("tr", `{n, plural, one {bir ileti} other {# ileti}}`)'
+    echo 'pieces = sentence.render([], text_html, element_html, [Count { name: "n", number: 1 }])'
+  } | showing own_rule
+  example 'single_spaced: true' | showing single_spacing
+  printf '\nfn main() {\n  plurals()\n  own_rule()\n  single_spacing()\n}\n'
+}
+
+expect_released other_examples "You have <a href='/inbox'>1,200 messages</a>.
+bir ileti
+Dear Ann, read <a href='/terms'>our terms</a>"
+
+# This varies all that a caller supplies. Its element can't be copied, it has several plural rules,
+# and its functions use ports, can fail and have guards.
+unusual_caller() {
+  cat <<'END'
+import local/sentences { Category, Count, Declaration, PluralRule, count, wrapper }
+
+unique type Widget { scale: F64 }
+data Unprintable {}
+
+fn by_last_digit(number: Int) -> Category { Category.all[number.floor_mod(10) / 2] }
+
+fn one_for(number: Int, special: Int) -> Category { if number == special { :one } else { :other } }
+
+fn main() {
+  rules: Map<Text, PluralRule> = Map.of_pairs([
+    ("xx", PluralRule { forms: [], pick: by_last_digit }),
+    ("yy", PluralRule { forms: [:one], pick: one_for(_, 3) }),
+  ])
+
+  declaration = Declaration<Widget>([wrapper("w", Widget { scale: 1.5 }), count("n")], rules, true)
+  sentence = declaration.choose(
+    ["yy", "xx"],
+    _ => `<w>{n, plural, other {# a}}</w>`,
+    rejection => Console.print(rejection.language),
+  )
+
+  pieces = sentence.render(
+    [],
+    text => if text.is_ascii() { "{text}" } else { fail Unprintable {} },
+    (widget, children) => "{children[0]} at {widget.scale}",
+    [Count { name: "n", number: 3 }],
+  )
+
+  Console.print(pieces.join(""))
+}
+END
+}
+
+expect_released unusual_caller "yy
+3 a at 1.5"
