@@ -27,6 +27,7 @@
 14. A sentence that I haven't declared as single-spaced has all of its spacing as it was written.
 15. Single spacing changes nothing about which translations are accepted, or a rejection's reason
     and position.
+16. A program that uses the package as README.md shows can be released, with no proofs of its own.
 
 ## Other rules
 - Spaces inside a tag or braces don't matter, except that an opening tag's name has to touch its

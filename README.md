@@ -3,7 +3,8 @@
 A Stet package that renders translated sentences with links, emphasis and widgets in them.
 Translators choose where those parts go, and your program chooses what they are.
 
-Add it to your project with `stet add PATH/TO/THIS/FOLDER local/sentences`.
+Add it to your project with `stet add PATH/TO/THIS/FOLDER local/sentences`. Your program needs no
+proofs of its own to be released, though its first release takes a while to check the package's.
 
 ```stet
 import markup
@@ -119,6 +120,10 @@ fn turkish(number: Int) -> Category { if number == 1 { :one } else { :other } }
 rule = PluralRule { forms: [:one], pick: turkish }
 inbox = Declaration(parts, plural_rules: Map.of_pairs([("tr", rule)]))
 ```
+
+**A rule that might panic stops your program's release.** Stet has to prove that `pick` returns for
+every `Int`, even a negative one, though it's never given one. So `forms[number % 3]` is refused, and
+so is a call of `panic`. The failure is reported as a claim in this package that isn't proved.
 
 ## Single spacing
 
@@ -239,3 +244,5 @@ your own are only tested.
   good time, as is single spacing for 200,000 runs. That leaves out your own functions. Those above
   copy the HTML at each level, so they're slow on deep nesting, which needs a wrapper that may hold
   itself.
+- That a program that uses the package can be released. test/callers.sh proves, releases and runs new
+  projects that have the examples above, and others with other elements, functions and plural rules.

@@ -152,6 +152,9 @@ pub proof fn tally_of_content(tokens: [Token]) {
 pub proof fn tally_of_part(name: Text, tokens: [Token]) {
   require is_nested(tokens)
 
+  // A proof's text can be of any size, but a Sought's can't. Only a caller's proof needs this.
+  require name.size <= Size.max_items()
+
   spec found = tally(:part(name), tokens, tokens.size)
 
   claim (found is :absent) == (use_count(tokens, name) == 0)
