@@ -1,0 +1,25 @@
+// The signs that stand for a count, and the backslash that makes a sign text.
+
+import sentences { Declaration, Part, count, object, value }
+import ./helpers { Element }
+import ./plural_helpers { shown, verdict }
+
+const parts: List<Part<Element>> = [
+  object("icon", :icon, occurs: :any_number),
+  value("name", occurs: :any_number),
+  count("n"),
+]
+
+// An icon is shown as [].
+fn for_five(source: Str, language: Str = "en") -> Text {
+  shown(Declaration(parts).check(language, source), 5)
+}
+
+test "a fullwidth ＃ in a form is refused" {
+  expect verdict(`{n, plural, other {＃件}}`, "ja", parts)
+    == `ja, line 1, column 20: expected # for the count, or \＃ for the sign itself`
+}
+
+test "a fullwidth ＃ can be escaped in a form, and is ordinary text outside one" {
+  expect for_five(`＃a \＃b {n, plural, other {\＃c #件}}`, "ja") == `＃a \＃b ＃c 5件`
+}
