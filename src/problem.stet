@@ -11,6 +11,7 @@ pub type Problem =
   | malformed_value
   | malformed_plural
   | malformed_form
+  | fullwidth_number_sign
   | unclosed_plural(Text)
   | form_given_twice(Text)  // A label.
   | undeclared(Text)
@@ -42,6 +43,7 @@ pub Problem is Shown {
         `expected {name} or {name, plural, one {…} other {…}}, or \{ for the brace itself`
       :malformed_form => `expected the plural's last }, or a label and then {…}. `
         + "A label is zero, one, two, few, many, other, or = and a whole number"
+      :fullwidth_number_sign => `expected # for the count, or \＃ for the sign itself`
       :unclosed_plural(name) => "the plural of '{name}' is never closed"
       :form_given_twice(label) => "the form '{label}' is given twice"
       :undeclared(name) => "this sentence has no part named '{name}'"

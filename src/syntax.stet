@@ -132,6 +132,11 @@ fn read_token(edit input: Scanner, innermost: read Block?) -> Token fails Fault 
         and (old input.rest).bytes == ['\\'] + text.bytes + input.rest.bytes)
   }
 
+  // In a form, a reader never sees a sign that may have been meant as the count.
+  claim if succeeds and innermost is not none and result is :text(text) {
+    (old input.rest).starts_with(`\`) or not (text.contains("#") or text.contains("＃"))
+  }
+
   offset = input.offset()
   if innermost is some(block) {
     if not block.is_form { return read_between_forms(edit input, block) }

@@ -134,10 +134,17 @@ test "of the plurals still open at the end, the innermost is refused where it st
   ) fails Fault { problem: :unclosed_plural("k"), offset: some(17) }
 }
 
-// A plain model of the syntax outside plurals. It cuts out what's between two signs and then judges
-// it, where the real reader scans forward. Each character of text is a token of its own.
-fn model_tokens(source: Str) -> List<Token> fails Fault {
-  var tokens = List<Token>(), at = 0
+table Place | before: Str        | after: Str {
+  outside   | ""                 | ""
+  in_form   | `{n,plural,other{` | `}}`
+}
+
+// A plain model of the syntax outside plurals, or inside one form. It cuts out what's between two
+// signs and then judges it, where the real reader scans forward. Each character of text is a token
+// of its own.
+fn model_tokens(written: Str, place: Place) -> List<Token> fails Fault {
+  source = place.before + written
+  var tokens = List<Token>(), at = Int(place.before.size)
   while source[at..].char_list() is [first, ..] {
     offset = Size(at)
     at += first.utf8_size()
@@ -158,11 +165,18 @@ fn model_tokens(source: Str) -> List<Token> fails Fault {
       }
     }
 
+    if place is :in_form and first is '#' | '＃' {
+      if first == '＃' { fail Fault { problem: :fullwidth_number_sign, offset } }
+      tokens.push(:number(CountUse { name: Frozen.of("n"), offset }))
+      continue
+    }
+
     if first is '{' | '}' { fail Fault { problem: :malformed_value, offset } }
     if first == '<' and next is 'é' | '/' { fail Fault { problem: :malformed_tag, offset } }
-    is_escape = first == '\\' and next is '<' | '>' | '{' | '}' | '\\'
+    is_escape = first == '\\'
+      and (next is '<' | '>' | '{' | '}' | '\\' or (place is :in_form and next is '#' | '＃'))
     tokens.push(:text("{if is_escape { next } else { first }}"))
-    if is_escape { at += 1 }
+    if is_escape { at += next.utf8_size() }
   }
 
   tokens
@@ -178,8 +192,9 @@ fn model_form(inside: Str) -> (Form, Str) {
 // The model only knows the characters that the tests below use.
 fn is_model_name(name: Str) -> Bool { name != "" and name.chars.all(c => c is 'é' | '3' | '_') }
 
-fn expect_read_as_model(source: Str) {
-  expected = model_tokens(source) catch expected_fault {
+fn expect_read_as_model(written: Str, place: Place = :outside) {
+  source = place.before + written + place.after
+  expected = model_tokens(written, place) catch expected_fault {
     expect tokenize(source) fails fault and fault == expected_fault
     return
   }
@@ -188,6 +203,7 @@ fn expect_read_as_model(source: Str) {
   for token in tokenize(source) {
     match token {
       :text(text) => for c in text.chars { found.push(:text("{c}")) }
+      :plural(_) | :form(_) | :form_end(_) | :plural_end(_) if place is :in_form => {}
       else => found.push(token)
     }
   }
@@ -213,6 +229,13 @@ test "every tag with up to five characters inside is read as the model reads it"
     expect_read_as_model("é<{inside}> ")
     expect_read_as_model("é\{{inside}} ")
   }
+}
+
+// ＄ starts with the same bytes as ＃, and ﹟ is another lookalike. The space keeps a last
+// backslash away from the form's brace.
+test "every short mix of number signs and backslashes is read as the model reads it" {
+  place = each(Place.all)
+  for written in strings_of(`#＃＄﹟\<`, each(0..=5)) { expect_read_as_model("{written} ", place) }
 }
 
 // How a string is read, leaving out what nobody can see.
