@@ -37,7 +37,7 @@
 - Invisible characters, such as direction marks and soft hyphens, are ignored in deciding what's a
   tag or a value and what its name is. In text they're kept. A declared name can't have any.
 - A brace that's no part of a `{name}` or a plural is an error, unless it's escaped.
-- A backslash that isn't before one of `< > { } \`, or before `#` in a form, is text.
+- A backslash that isn't before one of `< > { } \`, or before `#` or `＃` in a form, is text.
 - Outside its forms, a plural ignores invisible characters, and spaces too, even after an `=`.
 - The number in a label has the digits 0 to 9, any number of them, and no sign. Leading zeros are
   dropped, so `=01` is the label `=1`.

@@ -96,6 +96,8 @@ digits. Import `count` and `Count` with the other names.
 - A matching `=` form is shown, or else the one that the translation's language picks, or else `other`.
 - A form can be empty, or hold anything, even plurals. In it, `#` is the innermost plural's count, and
   `\#` is the sign itself. Apostrophes are plain text, and there's no `select` or `offset:`.
+- In a form, a fullwidth `＃` is refused, since it could mean the count or the sign. Write `#` or `\＃`.
+  Other lookalikes, such as `♯` and `﹟`, are still text.
 - A wrapper goes around a whole plural, or inside one form.
 - A *reading* is what's left after taking one form from each plural. Every reading has to keep your
   rules, even one that no numbers would pick. An inserted count is like a value, so it isn't words.

@@ -128,7 +128,7 @@ fn read_token(edit input: Scanner, innermost: read Block?) -> Token fails Fault 
   // Text is just what was written, apart from the backslash of an escape.
   claim if succeeds and result is :text(text) {
     (old input.rest).bytes == text.bytes + input.rest.bytes
-      or ((text is "<" | ">" | `{` | `}` | `\` or (text == "#" and innermost is not none))
+      or ((text is "<" | ">" | `{` | `}` | `\` or (text is "#" | "＃" and innermost is not none))
         and (old input.rest).bytes == ['\\'] + text.bytes + input.rest.bytes)
   }
 
@@ -143,6 +143,7 @@ fn read_token(edit input: Scanner, innermost: read Block?) -> Token fails Fault 
     if input.eat(`}`) { return :form_end(block.start) }
     if input.eat("#") { return :number(CountUse { name: block.count.name, offset }) }
     if input.eat(`\#`) { return :text("#") }
+    if input.eat(`\＃`) { return :text("＃") }
   }
 
   if input.eat("<") { return read_after_angle(edit input, offset) }
@@ -152,8 +153,18 @@ fn read_token(edit input: Scanner, innermost: read Block?) -> Token fails Fault 
   // This is usually the end of a value that lost its first brace, whose name a reader would see.
   if input.eat(`}`) { fail Fault { problem: :malformed_value, offset } }
 
-  if innermost is not none { return :text(input.eat_until_one_of(special_in_form)) }
+  if innermost is not none { return :text(read_text_in_form(edit input, offset)) }
   :text(input.eat_until_one_of(special))
+}
+
+// Nobody can tell whether a fullwidth ＃ was meant as the count or as the sign.
+fn read_text_in_form(edit input: Scanner, offset: Size) -> Text fails Fault {
+  text = input.eat_until_one_of(special_in_form)
+  if text.find_bytes("＃") is some(at) {
+    fail Fault { problem: :fullwidth_number_sign, offset: offset + at }
+  }
+
+  text
 }
 
 fn read_after_brace(edit input: Scanner, offset: Size) -> Token fails Fault {
