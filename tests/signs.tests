@@ -23,3 +23,21 @@ test "a fullwidth ＃ in a form is refused" {
 test "a fullwidth ＃ can be escaped in a form, and is ordinary text outside one" {
   expect for_five(`＃a \＃b {n, plural, other {\＃c #件}}`, "ja") == `＃a \＃b ＃c 5件`
 }
+
+// Puts a direction mark in place of each ◦.
+fn marked(text: Str) -> Text { text.replace("◦", "\u{200e}") }
+
+test "an invisible character doesn't break an escape, and stays before the sign" {
+  expect for_five(marked(`{n, plural, one {a} other {Box \◦#1 \◦＃2}}`)) == marked("Box ◦#1 ◦＃2")
+  expect for_five(marked(`\◦<icon/>`)) == marked("◦<icon/>")
+  expect for_five(marked(`\◦◦{name\◦}`)) == marked(`◦◦{name◦}`)
+}
+
+test "a backslash that's escaped across an invisible character escapes nothing itself" {
+  expect for_five(marked(`\◦\<icon/>`)) == marked(`◦\[]`)
+}
+
+test "a backslash that escapes nothing is kept, with the invisible characters after it" {
+  expect for_five(marked(`a\◦x \◦# \◦`)) == marked(`a\◦x \◦# \◦`)
+  expect for_five(marked(`\◦ <icon/>`)) == marked(`\◦ []`)
+}
