@@ -108,6 +108,20 @@ pub fn tokenize(source: Str) -> List<Token> fails Fault {
   tokens
 }
 
+// The sign that a backslash before this text would escape, with the invisible characters before it.
+spec fn up_to_sign(text: Str, is_in_form: Bool) -> [u8]? {
+  decreases text.size
+
+  first = try text.chars.first()
+  size = first.utf8_size()
+  if first is '<' | '>' | '{' | '}' | '\\' or (is_in_form and first is '#' | '＃') {
+    return text.bytes[..size]
+  }
+
+  if not is_default_ignorable(first) { return none }
+  text.bytes[..size] + try up_to_sign(text[size..], is_in_form)
+}
+
 fn read_token(edit input: Scanner, innermost: read Block?) -> Token fails Fault {
   claim if succeeds and old input.remaining() > 0 { input.remaining() < old input.remaining() }
   claim if succeeds and result is :tag(tag) { tag.offset == old input.offset() }
@@ -125,16 +139,26 @@ fn read_token(edit input: Scanner, innermost: read Block?) -> Token fails Fault 
     }
   }
 
+  spec written = old input.rest
+  spec escaped = if written.starts_with(`\`) {
+    up_to_sign(written[1..], innermost is not none)
+  } else {
+    none
+  }
+
   // Text is just what was written, apart from the backslash of an escape.
   claim if succeeds and result is :text(text) {
-    (old input.rest).bytes == text.bytes + input.rest.bytes
-      or ((text is "<" | ">" | `{` | `}` | `\` or (text is "#" | "＃" and innermost is not none))
-        and (old input.rest).bytes == ['\\'] + text.bytes + input.rest.bytes)
+    written.bytes[if escaped is none { 0 } else { 1 }..] == text.bytes + input.rest.bytes
+  }
+
+  // An escaped sign is text, whatever invisible characters follow its backslash.
+  claim if innermost?.is_form != false and escaped is some(shown) {
+    succeeds and result is :text(text) and text.bytes == shown
   }
 
   // In a form, a reader never sees a sign that may have been meant as the count.
   claim if succeeds and innermost is not none and result is :text(text) {
-    (old input.rest).starts_with(`\`) or not (text.contains("#") or text.contains("＃"))
+    written.starts_with(`\`) or not (text.contains("#") or text.contains("＃"))
   }
 
   offset = input.offset()

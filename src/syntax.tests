@@ -149,7 +149,7 @@ fn model_tokens(written: Str, place: Place) -> List<Token> fails Fault {
     offset = Size(at)
     at += first.utf8_size()
     rest = source[at..]
-    next = rest.char_list().first() else ' '
+    next = rest.char_list().first_where(c => c != '\u{200e}') else ' '
     if first is '<' | '{' {
       (inside, after) = if first == '<' { rest.cut('>') } else { rest.cut('}') }
       (form, name) = if first == '<' {
@@ -175,8 +175,9 @@ fn model_tokens(written: Str, place: Place) -> List<Token> fails Fault {
     if first == '<' and next is 'é' | '/' { fail Fault { problem: :malformed_tag, offset } }
     is_escape = first == '\\'
       and (next is '<' | '>' | '{' | '}' | '\\' or (place is :in_form and next is '#' | '＃'))
-    tokens.push(:text("{if is_escape { next } else { first }}"))
-    if is_escape { at += next.utf8_size() }
+    text = if is_escape { "{rest.cut_text("{next}").0}{next}" } else { "{first}" }
+    for c in text.chars { tokens.push(:text("{c}")) }
+    if is_escape { at += text.size }
   }
 
   tokens
@@ -238,19 +239,44 @@ test "every short mix of number signs and backslashes is read as the model reads
   for written in strings_of(`#＃＄﹟\<`, each(0..=5)) { expect_read_as_model("{written} ", place) }
 }
 
+test "so is every short mix of signs, backslashes and direction marks" {
+  place = each(Place.all)
+  for written in strings_of("#＃<>\\\u{200e} ", each(0..=5)) {
+    expect_read_as_model("{written} ", place)
+  }
+}
+
 // How a string is read, leaving out what nobody can see.
 fn visible_reading(source: Str) -> Text {
   reading = outline(source) catch fault { return "refused: {fault.problem}" }
   unicode.split_where(reading, unicode.is_default_ignorable).join("")
 }
 
+const invisibles: List<Text> = [
+  "\u{200e}",
+  "\u{200b}",
+  "\u{ad}",
+  "\u{fe0f}",
+  "\u{3164}",
+  "\u{2066}\u{2069}",
+]
+
+fn expect_ignored_anywhere(invisible: Str, source: Str) {
+  for (at, _) in unicode.char_indices(source) {
+    expect visible_reading("{source[..at]}{invisible}{source[at..]}") == visible_reading(source)
+  }
+}
+
 test "strings that look the same are read the same, wherever an invisible character is" {
-  invisible = each("\u{200e}", "\u{200b}", "\u{ad}", "\u{fe0f}", "\u{3164}", "\u{2066}\u{2069}")
+  invisible = each(invisibles)
   for inside in strings_of("/ é3-", each(0..=3)) {
-    for source in ["<{inside}>", "\{{inside}}"] {
-      for (at, _) in unicode.char_indices(source) {
-        expect visible_reading("{source[..at]}{invisible}{source[at..]}") == visible_reading(source)
-      }
-    }
+    for source in ["<{inside}>", "\{{inside}}"] { expect_ignored_anywhere(invisible, source) }
+  }
+}
+
+test "so are strings of any of the signs, outside a plural or in one" {
+  (invisible, place) = (each(invisibles), each(Place.all))
+  for written in strings_of(`<>{}/\#＃é`, each(0..=3)) {
+    expect_ignored_anywhere(invisible, place.before + written + place.after)
   }
 }

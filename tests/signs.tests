@@ -1,7 +1,8 @@
 // The signs that stand for a count, and the backslash that makes a sign text.
 
 import sentences { Declaration, Part, count, object, value }
-import ./helpers { Element }
+import unicode
+import ./helpers { Element, every_char }
 import ./plural_helpers { shown, verdict }
 
 const parts: List<Part<Element>> = [
@@ -40,4 +41,13 @@ test "a backslash that's escaped across an invisible character escapes nothing i
 test "a backslash that escapes nothing is kept, with the invisible characters after it" {
   expect for_five(marked(`a\◦x \◦# \◦`)) == marked(`a\◦x \◦# \◦`)
   expect for_five(marked(`\◦ <icon/>`)) == marked(`\◦ []`)
+}
+
+test "an escaped sign is shown as that sign, whatever invisible characters follow its backslash" {
+  invisibles = every_char().filter(unicode.is_default_ignorable).map(c => "{c}")
+  for invisible in invisibles + [invisibles.join("")] {
+    signs = `<>{}\#＃`.char_list().map(sign => "{invisible}{sign}")
+    expect for_five("\{n, plural, other \{\\{signs.join(`\`)}}}", "ja") == signs.join("")
+    expect for_five("\\{signs[..5].join(`\`)}") == signs[..5].join("")
+  }
 }

@@ -27,6 +27,12 @@ test "so is one that's full of tags that never finish" {
   expect rendered_size(each("< a", "< /", "<3 ")) == 3 * repeats + 1
 }
 
+test "so is one with very many invisible characters after its backslashes" {
+  marks = "\u{200e}".repeat(repeats)
+  expect shown(checked("<inbox>a\\{marks}<\\{marks}b</inbox>"), 1) == "[a{marks}<\\{marks}b]"
+  expect rendered_size("\\\u{200e}<") == 4 * repeats + 1
+}
+
 test "so is one in which every link is a different one" {
   declaration = Declaration(List.filled_by(repeats, number => wrapper("{number}", Element.bold)))
   source = List.filled_by(repeats, number => "<{number}>a</{number}>").join("")
