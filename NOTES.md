@@ -28,6 +28,7 @@
 15. Single spacing changes nothing about which translations are accepted, or a rejection's reason
     and position.
 16. A program that uses the package as README.md shows can be released, with no proofs of its own.
+17. An escaped sign is shown as that sign, whatever invisible characters follow its backslash.
 
 ## Other rules
 - Spaces inside a tag or braces don't matter, except that an opening tag's name has to touch its
@@ -38,6 +39,7 @@
   tag or a value and what its name is. In text they're kept. A declared name can't have any.
 - A brace that's no part of a `{name}` or a plural is an error, unless it's escaped.
 - A backslash that isn't before one of `< > { } \`, or before `#` or `＃` in a form, is text.
+  Invisible characters may come between, but a space may not, so `\ <icon/>` has a real icon.
 - Outside its forms, a plural ignores invisible characters, and spaces too, even after an `=`.
 - The number in a label has the digits 0 to 9, any number of them, and no sign. Leading zeros are
   dropped, so `=01` is the label `=1`.

@@ -72,6 +72,8 @@ demo/main.stet is a longer example. Build it with `stet build demo/main.stet`, a
   optional, then has to hold a visible letter or digit, of any script, in the translation's own
   text. Text in a wrapper inside it counts. Values, objects, punctuation and symbols don't.
 - Tags have no attributes. For the signs themselves, translators write `\<`, `\{`, `\}` and `\\`.
+  Invisible characters after the backslash, such as direction marks, don't break an escape. They stay
+  in the text, before the sign.
 
 ## Plurals
 

@@ -34,7 +34,6 @@ data Block { start: Size, is_form: Bool, count: CountUse }
 
 const special = ascii_set(`<{}\`)
 const special_in_form = ascii_set(`<{}\#`)
-const escapable = ascii_set(`<>{}\`)
 
 pub fn Tag.fault(self, take problem: Problem) -> Fault { Fault { problem, offset: @offset } }
 
@@ -166,12 +165,13 @@ fn read_token(edit input: Scanner, innermost: read Block?) -> Token fails Fault 
     if not block.is_form { return read_between_forms(edit input, block) }
     if input.eat(`}`) { return :form_end(block.start) }
     if input.eat("#") { return :number(CountUse { name: block.count.name, offset }) }
-    if input.eat(`\#`) { return :text("#") }
-    if input.eat(`\＃`) { return :text("＃") }
   }
 
   if input.eat("<") { return read_after_angle(edit input, offset) }
-  if input.eat(`\`) { return :text(read_after_backslash(edit input)) }
+  if input.eat(`\`) {
+    return :text(read_after_backslash(edit input, innermost is not none))
+  }
+
   if input.eat(`{`) { return read_after_brace(edit input, offset) }
 
   // This is usually the end of a value that lost its first brace, whose name a reader would see.
@@ -275,11 +275,31 @@ fn skip_spaces(edit input: Scanner) {
   _ = input.eat_chars_while(c => c.is_space() or is_default_ignorable(c))
 }
 
-// A backslash that escapes nothing stands for itself, as in C:\Users.
-fn read_after_backslash(edit input: Scanner) -> Text {
-  if input.peek_byte() is some(byte) and escapable.has(byte) {
-    _ = input.next()
-    return "{Char(byte)}"
+// A backslash reaches past invisible characters, which are kept. One that escapes nothing stands
+// for itself, as in C:\Users.
+fn read_after_backslash(edit input: Scanner, is_in_form: Bool) -> Text {
+  claim match up_to_sign(old input.rest, is_in_form) {
+    some(shown) => result.bytes == shown and (old input.rest).bytes == shown + input.rest.bytes
+    none => result == `\` and input.rest == old input.rest
+  }
+
+  var ahead = input, text = ""
+  while ahead.next() is some(c) {
+    invariant input.rest.bytes == text.bytes + ahead.rest.bytes
+    invariant up_to_sign(input.rest, is_in_form)
+      == if up_to_sign(ahead.rest, is_in_form) is some(more) {
+        some(text.bytes + more)
+      } else {
+        none
+      }
+
+    text.push_char(c)
+    if c is '<' | '>' | '{' | '}' | '\\' or (is_in_form and c is '#' | '＃') {
+      input = ahead
+      return text
+    }
+
+    if not is_default_ignorable(c) { break }
   }
 
   `\`

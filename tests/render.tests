@@ -19,9 +19,10 @@ test "the parts come out in the translator's order" {
 }
 
 test "every character but the signs comes out as it was written, even after a backslash" {
-  before = each("e", `\`)
+  // The dot keeps a backslash from reaching past an invisible character to the next backslash.
+  (before, after) = each(("e", ""), (`\`, "."))
   plain = every_char().filter(c => c is not '<' | '>' | '{' | '}' | '\\')
-  source = plain.map(c => "{before}{c}").join("")
+  source = plain.map(c => "{before}{c}{after}").join("")
   expect tree(Declaration<Element>([]).check("en", source)) == [:text(source)]
 }
 
