@@ -1,6 +1,6 @@
 // The forms that each language needs and picks.
 
-import sentences { Category, Declaration, PluralRule }
+import sentences { Category, Declaration, PluralRule, Sentence, count }
 import ./helpers { Element }
 import ./plural_helpers { checked, inbox_parts, shown, verdict }
 
@@ -29,6 +29,38 @@ test "a language goes by its name up to any hyphen" {
   unknown = each("fry", "fr_CA", "FR", "")
   expect verdict(files, unknown)
     == "{unknown}, line 1, column 8: no plural rule is known for '{unknown}'"
+}
+
+fn with_count(
+  source: Str,
+  language: Str,
+  rules: List<(Text, PluralRule)> = [],
+) -> Sentence<Element> {
+  Declaration<Element>([count("n")], Map.of_pairs(rules)).check(language, source)
+}
+
+test "French shows its form for millions" {
+  sentence =
+    with_count(`{n, plural, one {# fichier} many {# de fichiers} other {# fichiers}}`, "fr")
+  expect [0, 1000, 1_000_000, 1_500_000, 2_000_000].map(n => shown(sentence, n)) == [
+    "0 fichier",
+    "1000 fichiers",
+    "1000000 de fichiers",
+    "1500000 fichiers",
+    "2000000 de fichiers",
+  ]
+}
+
+test "the form for millions is optional" {
+  sentence = with_count(`{n, plural, one {# fichier} other {# fichiers}}`, each("fr", "es", "it"))
+  expect shown(sentence, 1_000_000) == "1000000 fichiers"
+}
+
+test "Spanish and Italian have a form for millions too, and an = form wins over it" {
+  source = `{n, plural, =2000000 {E} one {A} many {M} other {O}}`
+  expect ["es-MX", "it", "en", "de"].map(language => shown(with_count(source, language), 1_000_000))
+    == ["M", "M", "O", "O"]
+  expect [0, 2_000_000].map(n => shown(with_count(source, "es"), n)) == ["O", "E"]
 }
 
 // A plural in which each form shows its own label.
