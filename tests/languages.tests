@@ -81,6 +81,7 @@ fn model_form(language: Str, number: Int) -> Category {
   match language {
     "de" | "en" | "es" | "it" | "nl" | "fr" | "pl" | "ar" if number == 1 => :one
     "fr" if number == 0 => :one
+    "fr" | "es" | "it" if "{number}".ends_with("000000") => :many
     "ru" | "uk" if last == "1" and ending != "11" => :one
     "ru" | "uk" | "pl" => if is_few { :few } else { :many }
     "ar" if number == 0 => :zero
@@ -95,13 +96,14 @@ test "each built-in language picks the form that the model does" {
   language = each(built_in)
   sentence = checked(plural_with(Category.all), language)
   for small in 0..=1200 {
-    for number in [small, 1_000_000 + small, Int.max_value() - small] {
+    round = List.filled_by(16, zeros => small * 10.pow(zeros))
+    for number in round + [1_000_000 + small, Int.max_value() - small] {
       expect shown(sentence, number) == "[{model_form(language, number).name}]"
     }
   }
 }
 
-test "a plural needs other and each form that its language picks, and the first missing is named" {
+test "a plural needs other and each form for a small number, and the first missing is named" {
   language = each(built_in)
   needed = List.filled_by(200, number => model_form(language, number)) + [Category.other]
   for subset in 0..64 {
