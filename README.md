@@ -109,8 +109,9 @@ These languages are built in, and go by the name up to any hyphen, so `fr-CA` ha
 | Languages | Forms besides `other` |
 |-|-|
 | ja, ko, zh | None |
-| de, en, es, it, nl | `one` for 1 |
-| fr | `one` for 0 and 1 |
+| de, en, nl | `one` for 1 |
+| es, it | `one` for 1, and an optional `many` for each multiple of 1,000,000 except 0 |
+| fr | `one` for 0 and 1, and an optional `many` as in Spanish |
 | ru, uk | `one` if it ends in 1 but not 11, `few` if it ends in 2–4 but not 12–14, and else `many` |
 | pl | `one` for 1, `few` as in Russian, and else `many` |
 | ar | `zero`, `one` and `two` for 0, 1 and 2, `few` if the last two digits make 3–10, and `many` if 11–99 |
@@ -231,7 +232,7 @@ your own are only tested.
   kept, in order, is only tested.
 - Where a form's label starts, and how a position is counted in lines and columns.
 - Which rule a language gets, including your own, and the forms that each built-in rule needs and
-  picks. Each language is compared with a plain model on about 3,600 numbers.
+  picks. Each language is compared with a plain model on about 20,000 numbers.
 - Which characters are visible, which are letters or digits, which can be in a name, and that
   invisible ones in a tag are ignored. Every character is tried in a link, both with and without
   `needs_words`, and every letter, digit and sign in a name.

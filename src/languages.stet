@@ -15,7 +15,8 @@ pub fn plural_rule(language: Str, own: PluralRules) -> PluralRule? {
   if (own.get(language) else own.get(base)) is some(rule) { return rule }
   match base {
     "ja" | "ko" | "zh" => PluralRule { forms: [], pick: japanese }
-    "de" | "en" | "es" | "it" | "nl" => PluralRule { forms: [:one], pick: english }
+    "de" | "en" | "nl" => PluralRule { forms: [:one], pick: english }
+    "es" | "it" => PluralRule { forms: [:one], pick: spanish }
     "fr" => PluralRule { forms: [:one], pick: french }
     "ru" | "uk" => PluralRule { forms: [:one, :few, :many], pick: russian }
     "pl" => PluralRule { forms: [:one, :few, :many], pick: polish }
@@ -30,8 +31,17 @@ fn english(number: Int) -> Category {
   if number == 1 { :one } else { :other }
 }
 
+fn spanish(number: Int) -> Category {
+  if number == 1 { :one } else { many_if_millions(number) }
+}
+
 fn french(number: Int) -> Category {
-  if number is 0 | 1 { :one } else { :other }
+  if number is 0 | 1 { :one } else { many_if_millions(number) }
+}
+
+// No rule lists this form as needed, so a plural that leaves it out shows `other`.
+fn many_if_millions(number: Int) -> Category {
+  if number != 0 and number % 1_000_000 == 0 { :many } else { :other }
 }
 
 fn russian(number: Int) -> Category {
