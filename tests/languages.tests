@@ -147,6 +147,29 @@ test "my rule wins over a built-in one, and my rule for a region wins over both"
   expect shown(declaration.check("en", files), 1) == "[1 file]"
 }
 
+fn for_one_and_two(language: Str) -> Text {
+  rules: List<(Text, PluralRule)> = [
+    ("zh-Hant", one_for(1)),
+    ("zh", PluralRule { forms: [:zero, :two], pick: form_for_just(_, 2, :two) }),
+  ]
+
+  sentence = with_count(`{n, plural, zero {Z} one {A} two {T} other {O}}`, language, rules)
+  shown(sentence, 1) + shown(sentence, 2)
+}
+
+test "my rule for a script serves its regions, and no other script" {
+  expect for_one_and_two(each("zh-Hant-TW", "zh-Hant-TW-x-formal")) == "AO"
+  expect for_one_and_two(each("zh-Hans-CN", "zh-Hantx")) == "OT"
+}
+
+test "my rule for a script serves a language that has no built-in rule" {
+  expect shown(with_rules([("sr-Latn", one_for(1))]).check("sr-Latn-RS", files), 1) == "[1 file]"
+}
+
+test "my rule is found in good time for a very long name" {
+  expect for_one_and_two("zh-Hant" + "-x".repeat(200_000)) == "AO"
+}
+
 test "my rule's forms are needed, in the usual order" {
   declaration = with_rules([("en", PluralRule { ..one_for(1), forms: [:many, :two, :one] })])
   expect declaration.check("en", files) fails rejection
