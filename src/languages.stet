@@ -10,9 +10,31 @@ pub data PluralRule { forms: List<Category>, pick: fn(Int) -> Category }
 // The programmer's own rules, by the names of their languages.
 pub type PluralRules = Map<Text, PluralRule>
 
+// Whether a name is the language's whole name, or a shorter one that ends before a hyphen.
+spec fn serves(name: Str, language: Str) -> Bool {
+  language.starts_with(name) and (name.size == language.size or language.get(name.size) == '-')
+}
+
+spec fn is_most_specific(name: Str, language: Str, rules: Map<Text, PluralRule>) -> Bool {
+  serves(name, language) and every other, _ in rules {
+    if serves(other, language) { other.size <= name.size }
+  }
+}
+
 pub fn plural_rule(language: Str, own: PluralRules) -> PluralRule? {
+  claim every name, rule in own {
+    if is_most_specific(name, language, own) { identical(result, some(rule)) }
+  }
+
+  claim identical(result, built_in_rule(language)) or any name, _ in own { serves(name, language) }
+
   (base, _) = language.cut('-')
   if (own.get(language) else own.get(base)) is some(rule) { return rule }
+  built_in_rule(language)
+}
+
+fn built_in_rule(language: Str) -> PluralRule? {
+  (base, _) = language.cut('-')
   match base {
     "ja" | "ko" | "zh" => PluralRule { forms: [], pick: japanese }
     "de" | "en" | "nl" => PluralRule { forms: [:one], pick: english }
