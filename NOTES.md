@@ -29,6 +29,7 @@
     and position.
 16. A program that uses the package as README.md shows can be released, with no proofs of its own.
 17. An escaped sign is shown as that sign, whatever invisible characters follow its backslash.
+18. A plural goes by the most specific rule that I gave for its language.
 
 ## Other rules
 - Spaces inside a tag or braces don't matter, except that an opening tag's name has to touch its
@@ -46,8 +47,7 @@
 - A mistake in a plural's syntax is reported where a label or the last `}` should be, or at the
   plural's `{` if it comes before the forms. If the translation ends inside plurals, the innermost
   one's `{` is reported. A plural with no forms is reported as lacking the first that it needs.
-- A language's plural rule is mine for its whole name, or else mine for its name up to the first
-  hyphen, or else the built-in one. Capitals matter, and an underscore isn't a hyphen.
+- In finding a language's plural rule, capitals matter, and an underscore isn't a hyphen.
 - If my rule picks a form that I didn't list, a plural that has it shows it, and others show `other`.
 - A value or a count whose name wasn't declared as one is ignored, even a negative count, so several
   sentences can share one list. A name that's given twice is refused, even once as each.

@@ -117,7 +117,9 @@ These languages are built in, and go by the name up to any hyphen, so `fr-CA` ha
 | ar | `zero`, `one` and `two` for 0, 1 and 2, `few` if the last two digits make 3–10, and `many` if 11–99 |
 
 In any other language, a translation with a plural is rejected until you give a rule. Yours also win
-over those above.
+over those above. It's looked for under the whole name, and then under each shorter name that ends
+before a hyphen, so `zh-Hant-TW` tries yours for `zh-Hant-TW`, `zh-Hant` and `zh`, and only then the
+built-in one. That's for plural rules alone, and not for choosing a translation.
 
 ```stet
 fn turkish(number: Int) -> Category { if number == 1 { :one } else { :other } }
@@ -200,6 +202,7 @@ plural, or the whole of it if it has none.
 - `choose` returns the translation in the first language that `check` accepts, and fails only if
   there is none. It reports every rejection on the way, once and in order, and its failure has them
   all.
+- A language gets the most specific rule that you gave for it, and a built-in one only if you gave none.
 - Whatever the numbers are, `render` shows each plural's matching `=` form, or else the one that the
   rule picks, or else `other`, and nothing from the rest. What it shows keeps all the rules above, so
   no number makes a required link vanish.
@@ -220,7 +223,7 @@ plural, or the whole of it if it has none.
   but not running out of memory.
 
 The proofs don't cover your own code. They use `Int` elements, the built-in plural rules, and
-stand-ins for your functions that never fail, which are in proved.stet. So plurals that use a rule of
+stand-ins for your functions that never fail, which are in proved.stet. So plurals that use a `pick` of
 your own are only tested.
 
 ## What's only tested
@@ -231,8 +234,8 @@ your own are only tested.
   reads one piece gets its text, or the start of its tag or plural, right. That the pieces are all
   kept, in order, is only tested.
 - Where a form's label starts, and how a position is counted in lines and columns.
-- Which rule a language gets, including your own, and the forms that each built-in rule needs and
-  picks. Each language is compared with a plain model on about 20,000 numbers.
+- Which built-in rule a language gets, and the forms that it needs and picks. Each language is
+  compared with a plain model on about 20,000 numbers.
 - Which characters are visible, which are letters or digits, which can be in a name, and that
   invisible ones in a tag are ignored. Every character is tried in a link, both with and without
   `needs_words`, and every letter, digit and sign in a name.

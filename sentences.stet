@@ -135,7 +135,8 @@ spec fn has_own_elements<Element: Owned>(rules: Rules, elements: Map<Text, Eleme
 
 // Declares a sentence.
 //
-// - `plural_rules` has any rules of your own, by language. They win over the built-in ones.
+// - `plural_rules` has any rules of your own, by language. One for zh-Hant also serves zh-Hant-TW.
+//   The most specific is used, and they all win over the built-in ones.
 // - With `single_spaced`, each run of spaces, tabs and line breaks is rendered as one space, or as
 //   none at an end of the sentence. A value's own spacing is kept.
 pub fn Declaration.new(
@@ -160,7 +161,10 @@ pub fn Declaration.new(
     }
   }
 
-  claim if succeeds { identical(result.plural_rules.value, old plural_rules) }
+  claim if succeeds {
+    identical(result.plural_rules.value.by_name, old plural_rules)
+  }
+
   claim if succeeds { result.single_spaced == single_spaced }
 
   var rules = Map<Text, Rule>(), elements = Map<Text, Element>()
@@ -195,7 +199,7 @@ pub fn Declaration.new(
   Declaration {
     rules: Frozen.of(rules),
     elements: Frozen.of(elements),
-    plural_rules: Frozen.of(plural_rules),
+    plural_rules: Frozen.of(PluralRules(plural_rules)),
     single_spaced,
   }
 }

@@ -8,7 +8,14 @@ pub type Category = zero | one | two | few | many | other
 pub data PluralRule { forms: List<Category>, pick: fn(Int) -> Category }
 
 // The programmer's own rules, by the names of their languages.
-pub type PluralRules = Map<Text, PluralRule>
+pub type PluralRules { pub readonly by_name: Map<Text, PluralRule>, name_sizes: Set<Size> }
+  claim every name, _ in @by_name { @name_sizes.has(name.size) }
+
+pub fn PluralRules.new(take by_name: Map<Text, PluralRule>) -> PluralRules {
+  var name_sizes = Set<Size>()
+  for name, _ in by_name { name_sizes.add(name.size) }
+  PluralRules { by_name, name_sizes }
+}
 
 // Whether a name is the language's whole name, or a shorter one that ends before a hyphen.
 spec fn serves(name: Str, language: Str) -> Bool {
@@ -22,15 +29,23 @@ spec fn is_most_specific(name: Str, language: Str, rules: Map<Text, PluralRule>)
 }
 
 pub fn plural_rule(language: Str, own: PluralRules) -> PluralRule? {
-  claim every name, rule in own {
-    if is_most_specific(name, language, own) { identical(result, some(rule)) }
+  claim every name, rule in own.by_name {
+    if is_most_specific(name, language, own.by_name) { identical(result, some(rule)) }
   }
 
-  claim identical(result, built_in_rule(language)) or any name, _ in own { serves(name, language) }
+  claim identical(result, built_in_rule(language))
+    or any name, _ in own.by_name { serves(name, language) }
 
-  (base, _) = language.cut('-')
-  if (own.get(language) else own.get(base)) is some(rule) { return rule }
-  built_in_rule(language)
+  var name = language
+  loop {
+    invariant is_most_specific(name, language, own.by_name)
+    decreases name.size
+
+    // Hashing every shorter name would take time that grows with the square of a long one's size.
+    if own.name_sizes.has(name.size) and own.by_name.get(name) is some(rule) { return rule }
+    hyphen = name.find_last('-') else return built_in_rule(language)
+    name = name[..hyphen]
+  }
 }
 
 fn built_in_rule(language: Str) -> PluralRule? {

@@ -170,6 +170,16 @@ test "my rule is found in good time for a very long name" {
   expect for_one_and_two("zh-Hant" + "-x".repeat(200_000)) == "AO"
 }
 
+test "so it is if I have very many rules, or one with a very long name" {
+  long = "zh" + "-x".repeat(200_000)
+  rules = List.filled_by(100_000, number => ("zh-{number}", one_for(number)))
+  declaration = with_rules(rules + [("{long}-y", one_for(1)), ("zh-x", one_for(2))])
+  expect shown(declaration.check("{long}-z", files), 2) == "[2 file]"
+  for number in 0..20_000 {
+    expect shown(declaration.check("zh-{number}-x", files), number) == "[{number} file]"
+  }
+}
+
 test "my rule's forms are needed, in the usual order" {
   declaration = with_rules([("en", PluralRule { ..one_for(1), forms: [:many, :two, :one] })])
   expect declaration.check("en", files) fails rejection
