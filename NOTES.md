@@ -1,10 +1,5 @@
 # Notes
 
-## Open questions
-- Should single spacing reach inside a value or a count's text? The ticket says that each run becomes
-  one space, but doesn't mention a value's own spacing, and rule 2 says that a value is shown as the
-  text that it is. So rule 2 wins, and the value `Ann  Lee` keeps both of its spaces.
-
 ## Rules that must always hold
 1. A translation never brings in an element that I didn't declare.
 2. A value that I insert is shown as the text that it is, even if it looks like a tag.
@@ -45,8 +40,11 @@
 - The number in a label has the digits 0 to 9, any number of them, and no sign. Leading zeros are
   dropped, so `=01` is the label `=1`.
 - A mistake in a plural's syntax is reported where a label or the last `}` should be, or at the
-  plural's `{` if it comes before the forms. If the translation ends inside plurals, the innermost
-  one's `{` is reported. A plural with no forms is reported as lacking the first that it needs.
+  plural's `{` if it comes before the forms. A plural with no forms is reported as lacking the first
+  that it needs.
+- A translation that stops in a label, or between it and its `{`, is reported at that label. One that
+  stops anywhere else inside plurals is reported at the innermost one's `{`, unless what's cut short
+  is a mistake of its own, as `<b` is.
 - In finding a language's plural rule, capitals matter, and an underscore isn't a hyphen.
 - If my rule picks a form that I didn't list, a plural that has it shows it, and others show `other`.
 - A value or a count whose name wasn't declared as one is ignored, even a negative count, so several

@@ -98,6 +98,7 @@ digits. Import `count` and `Count` with the other names.
 - A matching `=` form is shown, or else the one that the translation's language picks, or else `other`.
 - A form can be empty, or hold anything, even plurals. In it, `#` is the innermost plural's count, and
   `\#` is the sign itself. Apostrophes are plain text, and there's no `select` or `offset:`.
+- **In a form, `#` is the count even inside a word,** as `#件` needs. So `C#` has to be written `C\#`.
 - In a form, a fullwidth `＃` is refused, since it could mean the count or the sign. Write `#` or `\＃`.
   Other lookalikes, such as `♯` and `﹟`, are still text.
 - A wrapper goes around a whole plural, or inside one form.
@@ -152,7 +153,7 @@ That's `Dear Ann, read <a href='/terms'>our terms</a>`.
 - Spacing is the ordinary space, the tab, the carriage return and the line feed, and nothing else.
   Each run of it becomes one space, or none at the start or end of the sentence.
 - A run carries on across the edge of a form or a wrapper, and across anything that's empty. An
-  object ends it, as a word does.
+  object or an invisible character ends it, as a word does.
 - The space takes the place of the run's character that's inside the fewest wrappers, or the first
   of those. A wrapper that's left with nothing inside is still built.
 - **The spacing in a value or a count's text is never changed,** so tidy those yourself. A run that
@@ -170,6 +171,8 @@ spaces between its words.
 | `declaration.check(language, source)` | Returns a `Sentence` if the translation is usable. Use it to test a whole catalog before you ship. | `Rejection`, which has the `language`, the `problem` and any `position` |
 | `declaration.choose(languages, translation_for, report)` | Returns the first usable translation, and calls `report` for each rejected one before it. `sentence.language` says which it is. | `NoUsableTranslation` |
 | `sentence.render(values, text, element, counts)` | Returns a list of whatever your two functions build, such as HTML, view nodes or text. Leave out `counts` if you declared none. | `ValueError`, if a declared value or count isn't given, a name is given twice, or a count is negative |
+
+A `Declaration` can't be a `const`, so build it once and keep it.
 
 A `Sentence` can be kept and rendered many times. Your functions may use ports, and their failures
 are passed on. `text` is given raw text, so it has to do any escaping that your output needs, as
@@ -229,10 +232,12 @@ your own are only tested.
 ## What's only tested
 
 - How tags, plurals and escapes are parsed, which count a `#` stands for, and the reason and position
-  for a mistake in them. Outside plurals, the parser is compared with a plain model on about 150,000
-  short strings. It's proved that forms nest properly, with no label twice, and that the step that
-  reads one piece gets its text, or the start of its tag or plural, right. That the pieces are all
-  kept, in order, is only tested.
+  for a mistake in them. Outside plurals and inside one form, the parser is compared with a plain
+  model on about 200,000 short strings. It's proved that forms nest properly, with no label twice, and
+  that the step that reads one piece gets its text, or the start of its tag or plural, right. That
+  step is also proved to read an escaped sign as text, whatever invisible characters follow the
+  backslash, and to leave no unescaped `#` or `＃` in a form's text. That each backslash starts a
+  piece, and that the pieces are all kept, in order, is only tested.
 - Where a form's label starts, and how a position is counted in lines and columns.
 - Which built-in rule a language gets, and the forms that it needs and picks. Each language is
   compared with a plain model on about 20,000 numbers.

@@ -1,5 +1,8 @@
 # Reviews
 
+Nothing in the two reviews of 2027-01-08 is still open. The bug is fixed, and the owner has settled
+the questions. README.md and NOTES.md say what holds today.
+
 ## 2027-01-08, after single spacing
 
 **No bug found.** Everything was tried from a separate program that added the package with `stet add`.

@@ -17,6 +17,11 @@ test "a plural has to be closed" {
     == "en, line 1, column 3: the plural of 'n' is never closed"
 }
 
+test "a translation that stops in a label, or before its brace, is reported at that label" {
+  expect verdict(`{n, plural, one {a} ` + each("oth", "other", "other ", "=", "=1"))
+    .starts_with(`en, line 1, column 21: expected the plural's last }, or a label`)
+}
+
 test "a form that's given twice is a mistake of syntax" {
   source = `<inbox>{n, plural, one {a} one {b} other {c}}</inbox>`
   expect verdict(source.replace("inbox", each("inbox", "wrong")))

@@ -16,6 +16,10 @@ fn for_five(source: Str, language: Str = "en") -> Text {
   shown(Declaration(parts).check(language, source), 5)
 }
 
+test "in a form, # is the count even inside a word" {
+  expect for_five(`{n, plural, one {a} other {C# or C\#}}`) == "C5 or C#"
+}
+
 test "a fullwidth ＃ in a form is refused" {
   expect verdict(`{n, plural, other {＃件}}`, "ja", parts)
     == `ja, line 1, column 20: expected # for the count, or \＃ for the sign itself`

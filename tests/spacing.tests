@@ -123,3 +123,14 @@ test "a run that has a value's spacing gets no more" {
   expect shown(sentence, " ") == "Dear [Ann] !"
   expect shown(sentence, "Dr", "Ann  Lee\n") == "Dear Dr [Ann  Lee\n]!"
 }
+
+test "nor does one that has a value's tab or line break" {
+  space = each("\t", "\n", "\r")
+  declaration = Declaration<Element>([value("name", occurs: :any_number)], single_spaced: true)
+  expect shown(declaration.check("en", `Hi {name}.`), name: "{space}Ann") == "Hi{space}Ann."
+  expect shown(declaration.check("en", `{name} Lee`), name: "Ann{space}") == "Ann{space}Lee"
+}
+
+test "an invisible character ends a run" {
+  expect shown(spaced("<terms>a</terms>  \u{200e}  b")) == "[a] \u{200e} b"
+}
