@@ -109,6 +109,7 @@ pub fn tokenize(source: Str) -> List<Token> fails Fault {
 
 // The sign that a backslash before this text would escape, with the invisible characters before it.
 spec fn up_to_sign(text: Str, is_in_form: Bool) -> [u8]? {
+  require text.size <= Size.max_items()  // A caller's proof needs this, since `chars` is code.
   decreases text.size
 
   first = try text.chars.first()
