@@ -39,6 +39,7 @@ proof fn all_avoid_with_next(breach: Breach, tokens: [Token], at: Int, rules: Ru
 
   innermost_after_next(tokens, at)
   if readings.is_plain(tokens[at]) {
+    // Each reading is one token longer, so only that token can add a breach to it.
     prove every index, before in readings_to(tokens, at) {
       avoids(breach, readings_to(tokens, at + 1)[index], rules)
         == (avoids(breach, before, rules) and not is_breach(breach, before, tokens[at], rules))
