@@ -118,9 +118,9 @@ These languages are built in, and go by the name up to any hyphen, so `fr-CA` ha
 | ar | `zero`, `one` and `two` for 0, 1 and 2, `few` if the last two digits make 3–10, and `many` if 11–99 |
 
 In any other language, a translation with a plural is rejected until you give a rule. Yours also win
-over those above. It's looked for under the whole name, and then under each shorter name that ends
-before a hyphen, so `zh-Hant-TW` tries yours for `zh-Hant-TW`, `zh-Hant` and `zh`, and only then the
-built-in one. That's for plural rules alone, and not for choosing a translation.
+over those above. Your rule is looked for under the whole name, and then under each shorter name that
+ends before a hyphen. So `zh-Hant-TW` tries yours for `zh-Hant-TW`, `zh-Hant` and `zh`, and only then
+the built-in one. That's for plural rules alone, and not for choosing a translation.
 
 ```stet
 fn turkish(number: Int) -> Category { if number == 1 { :one } else { :other } }
@@ -205,7 +205,8 @@ plural, or the whole of it if it has none.
 - `choose` returns the translation in the first language that `check` accepts, and fails only if
   there is none. It reports every rejection on the way, once and in order, and its failure has them
   all.
-- A language gets the most specific rule that you gave for it, and a built-in one only if you gave none.
+- A language gets the most specific rule that you gave for it, and a built-in one only if you gave
+  none.
 - Whatever the numbers are, `render` shows each plural's matching `=` form, or else the one that the
   rule picks, or else `other`, and nothing from the rest. What it shows keeps all the rules above, so
   no number makes a required link vanish.
@@ -236,7 +237,7 @@ your own are only tested.
   model on about 200,000 short strings. It's proved that forms nest properly, with no label twice, and
   that the step that reads one piece gets its text, or the start of its tag or plural, right. That
   step is also proved to read an escaped sign as text, whatever invisible characters follow the
-  backslash, and to leave no unescaped `#` or `＃` in a form's text. That each backslash starts a
+  backslash, and to leave no unescaped `#` or `＃` in a form's text. That each escape starts a new
   piece, and that the pieces are all kept, in order, is only tested.
 - Where a form's label starts, and how a position is counted in lines and columns.
 - Which built-in rule a language gets, and the forms that it needs and picks. Each language is
