@@ -69,7 +69,7 @@ pub fn choose_from_catalog(
 // A wrapper is built when it closes, since its children have to be built first.
 spec fn element_for(token: Token, declaration: Declaration<Int>) -> Int? {
   :tag(tag) = token else return none
-  if tag.form is :close | :object { declaration.elements.value.get(tag.name) } else { none }
+  if tag.shape is :close | :object { declaration.elements.value.get(tag.name) } else { none }
 }
 
 pub fn elements_built(sentence: Sentence<Int>, values: [(Str, Str)], counts: [Count]) -> List<Int> {
@@ -91,7 +91,7 @@ pub fn elements_built(sentence: Sentence<Int>, values: [(Str, Str)], counts: [Co
 
   claim if succeeds {
     result.size == sentence.shown(arguments(values, counts, rules).numbers)
-      .count(token => token is :tag(tag) and tag.form is :close | :object)
+      .count(token => token is :tag(tag) and tag.shape is :close | :object)
   }
 
   var built = List<Int>()
@@ -147,7 +147,7 @@ spec fn as_text(bytes: [u8]) -> [Mark] { bytes.map(byte => Mark.byte(byte)) }
 spec fn marks_for(token: Token, elements: Map<Text, Int>, values: Map<Text, Text>) -> [Mark] {
   match token {
     :text(text) => as_text(text.bytes)
-    :tag(tag) => match tag.form {
+    :tag(tag) => match tag.shape {
       :value => as_text((values.get(tag.name) else "").bytes)
       :open => [Mark.start]
       :close => [Mark.end(elements.get(tag.name) else 0)]

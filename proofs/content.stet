@@ -22,11 +22,11 @@ proof fn counts_are_right(reading: [Token], rules: Rules) {
 }
 
 spec fn closes_required(token: Token, rules: Rules) -> Bool {
-  token is :tag(tag) and tag.form is :close and validity.is_required(rules, tag.name)
+  token is :tag(tag) and tag.shape is :close and validity.is_required(rules, tag.name)
 }
 
 spec fn closes_needing_words(token: Token, rules: Rules) -> Bool {
-  token is :tag(tag) and tag.form is :close and validity.needs_words(rules, tag.name)
+  token is :tag(tag) and tag.shape is :close and validity.needs_words(rules, tag.name)
 }
 
 spec fn counts_decide(before: [Token], token: Token, rules: Rules) -> Bool {

@@ -10,7 +10,7 @@ import ../src/validity { shows_something, shows_words }
 pub spec type Measure = unfilled | wordless | uses(Text) | lack(Sought)
 
 pub spec fn is_use(token: Token, name: Str) -> Bool {
-  token is :tag(tag) and tag.name == name and tag.form is not :close
+  token is :tag(tag) and tag.name == name and tag.shape is not :close
 }
 
 pub spec fn is_match(token: Token, sought: Sought) -> Bool {
@@ -22,7 +22,7 @@ pub spec fn is_match(token: Token, sought: Sought) -> Bool {
 
 spec fn still_open(count: Int, token: Token) -> Int {
   :tag(tag) = token else return count
-  match tag.form {
+  match tag.shape {
     :open => count + 1
     :close => max(count - 1, 0)
     :object | :value => count

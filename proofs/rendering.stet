@@ -34,7 +34,7 @@ proof fn stack_has_everything(
       )
       + as_text(
         assemble<Int, Marks, Failure>.given(tokens, elements, values, text_marks, element_marks)
-          .after(done).words.bytes
+          .after(done).pending.bytes
       )
     == tokens[..done].flat_map(token => marks_for(token, elements, values))
 

@@ -12,7 +12,7 @@ proof fn text_builds_nothing(tokens: [Token], declaration: Declaration<Int>) {
 proof fn each_tag_has_an_element(tokens: [Token], declaration: Declaration<Int>) {
   require validity.has_only_declared(tokens, declaration.rules.value)
   claim tokens.filter_map(token => element_for(token, declaration)).size
-    == tokens.count(token => token is :tag(tag) and tag.form is :close | :object)
+    == tokens.count(token => token is :tag(tag) and tag.shape is :close | :object)
 
   if tokens.size > 0 {
     each_tag_has_an_element(tokens[..tokens.size - 1], declaration)

@@ -14,7 +14,7 @@ import ./presence { always_used, presence_of }
 import ./problem { Fault, Kind }
 import ./readings { is_nested, open_blocks }
 import ./reasons
-import ./syntax { Form, Tag, Token, end_block, form_at, is_first_form }
+import ./syntax { Shape, Tag, Token, end_block, form_at, is_first_form }
 import ./validity
 
 // How many times a translation may use a part.
@@ -30,7 +30,7 @@ pub data Rule { kind: Kind, occurs: Occurs, may_hold: Set<Text> = Set(), needs_w
 // The rule for each declared name.
 pub type Rules = Map<Text, Rule>
 
-table suits(form: Form, kind: Kind) -> Bool {
+table suits(shape: Shape, kind: Kind) -> Bool {
   :open or :close | :wrapper         => true
   :object         | :object          => true
   :value          | :value or :count => true
@@ -72,7 +72,7 @@ fn check_names(tokens: [Token], rules: Rules) fails Fault {
   for token in tokens {
     if token is :tag(tag) {
       rule = rules.get(tag.name) else fail tag.fault(:undeclared(tag.name))
-      if not suits(tag.form, rule.kind) { fail tag.fault(:wrong_form(tag.name, rule.kind)) }
+      if not suits(tag.shape, rule.kind) { fail tag.fault(:wrong_form(tag.name, rule.kind)) }
     }
 
     if token is :plural(count) | :number(count) {
@@ -108,8 +108,8 @@ fn check_pairs(tokens: [Token]) fails Fault {
     }
 
     :tag(tag) = token else continue
-    if tag.form is :open { open.push(tag) }
-    if tag.form is :close {
+    if tag.shape is :open { open.push(tag) }
+    if tag.shape is :close {
       proof validity.mismatch_is_final(tokens, at + 1)
       if outside.last() == open.size and open.any(outer => outer.name == tag.name) {
         fail tag.fault(:crosses_form(tag.name))
@@ -170,17 +170,17 @@ fn check_content(tokens: [Token], rules: Rules) fails Fault {
     if is_content(token) { unfilled = 0 }
     if wordless > 0 and has_words(token) { wordless = 0 }
     :tag(tag) = token else continue
-    if tag.form is :open {
+    if tag.shape is :open {
       unfilled += 1
       wordless += 1
     }
 
-    if tag.form is :close and unfilled > 0 {
+    if tag.shape is :close and unfilled > 0 {
       if rule_for(rules, tag.name).occurs.is_required { fail tag.fault(:empty(tag.name)) }
       unfilled -= 1
     }
 
-    if tag.form is :close and wordless > 0 {
+    if tag.shape is :close and wordless > 0 {
       if rule_for(rules, tag.name).needs_words { fail tag.fault(:wordless(tag.name)) }
       wordless -= 1
     }
@@ -192,7 +192,7 @@ pub fn is_content(token: Token) -> Bool {
 
   match token {
     :text(text) => text.chars.any(is_visible)
-    :tag(tag) => tag.form is :object | :value
+    :tag(tag) => tag.shape is :object | :value
     :number(_) => true
     :plural(_) | :form(_) | :form_end(_) | :plural_end(_) => false
   }
@@ -241,7 +241,7 @@ fn check_repeats(tokens: [Token], rules: Rules) fails Fault {
     if token is :plural(_) | :form(_) { open.push(at) }
     if token is :form_end(_) | :plural_end(_) { _ = end_block(edit open) }
     :tag(tag) = token else continue
-    if tag.form is :close or rule_for(rules, tag.name).occurs.may_repeat { continue }
+    if tag.shape is :close or rule_for(rules, tag.name).occurs.may_repeat { continue }
     proof repeats.repeats_unless_shut_off(tag.name, tokens, at, rules)
     proof repeats.shared_block_is_last_before(repeats.latest_use(tag.name, tokens, at), tokens, at)
     if latest_uses.get(tag.name) is some(latest) and not is_in_other_form(latest, open, tokens) {
@@ -293,7 +293,7 @@ fn check_nesting(tokens: [Token], rules: Rules) fails Fault {
     invariant every done in 0..at { validity.may_follow(tokens[..done], tokens[done], rules) }
 
     :tag(tag) = token else continue
-    if tag.form is :open | :object {
+    if tag.shape is :open | :object {
       for outer, depth in depths {
         invariant every name, rule in rules {
           if not _rest.has(name) and (depths.get(name) else 0) > 0 { rule.may_hold.has(tag.name) }
@@ -305,8 +305,8 @@ fn check_nesting(tokens: [Token], rules: Rules) fails Fault {
       }
     }
 
-    if tag.form is :open { depths.get_or_insert(tag.name, 0) += 1 }
-    if tag.form is :close {
+    if tag.shape is :open { depths.get_or_insert(tag.name, 0) += 1 }
+    if tag.shape is :close {
       depths.get_or_insert(tag.name, 0) -= 1
 
       // Otherwise every later tag would have to step over this one.

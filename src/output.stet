@@ -12,23 +12,23 @@ pub fn assemble<Element: Owned, Output: Owned, E>(
   element: fn(Element, take List<Output>) -> Output fails E,
 ) -> List<Output> fails E {
   // `siblings` is the output so far inside the innermost open wrapper, and `outer` has the same for
-  // each level around it. `words` is the text since the last element began or ended.
-  var siblings = List<Output>(), outer = List<List<Output>>(), words = ""
+  // each level around it. `pending` is the text since the last element began or ended.
+  var siblings = List<Output>(), outer = List<List<Output>>(), pending = ""
   for at, token in tokens {
     invariant if validity.open_after(tokens[..at]) is some(open) { outer.size == open.size }
 
     proof validity.mismatch_is_final(tokens, at + 1)
     match token {
-      :text(more) => words.add(more)
-      :number(count) => words.add(look_up(values, count.name.value))
-      :tag(tag) if tag.form is :value => words.add(look_up(values, tag.name))
+      :text(more) => pending.add(more)
+      :number(count) => pending.add(look_up(values, count.name.value))
+      :tag(tag) if tag.shape is :value => pending.add(look_up(values, tag.name))
       :tag(tag) => {
-        if not words.is_empty() { siblings.push(text(words)) }
-        words.clear()
+        if not pending.is_empty() { siblings.push(text(pending)) }
+        pending.clear()
 
         // An object is built as a wrapper that opens and closes at once.
-        if tag.form is :open | :object { outer.push(replace(edit siblings, [])) }
-        if tag.form is :close | :object {
+        if tag.shape is :open | :object { outer.push(replace(edit siblings, [])) }
+        if tag.shape is :close | :object {
           enclosing = outer.pop() else panic("a checked translation's tags are paired")
           children = replace(edit siblings, enclosing)
           siblings.push(element(look_up(elements, tag.name), children))
@@ -38,7 +38,7 @@ pub fn assemble<Element: Owned, Output: Owned, E>(
     }
   }
 
-  if not words.is_empty() { siblings.push(text(words)) }
+  if not pending.is_empty() { siblings.push(text(pending)) }
   siblings
 }
 

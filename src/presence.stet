@@ -13,7 +13,7 @@ pub type Sought = content | part(Text)
 fn is_sought(token: Token, sought: Sought) -> Bool {
   match sought {
     :content => is_content(token)
-    :part(name) => token is :tag(tag) and tag.form is not :close and tag.name == name
+    :part(name) => token is :tag(tag) and tag.shape is not :close and tag.name == name
   }
 }
 
@@ -86,7 +86,7 @@ pub fn always_used(tokens: [Token]) -> Set<Str> {
     proof stack_after_next(tokens, at)
     match token {
       :text(_) | :number(_) => {}
-      :tag(tag) => if tag.form is not :close { current.add(tag.name) }
+      :tag(tag) => if tag.shape is not :close { current.add(tag.name) }
       :plural(_) | :form(_) => outer.push(replace(edit current, Set()))
       :form_end(start) => {
         earlier = end_block(edit outer)

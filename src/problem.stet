@@ -6,6 +6,12 @@ import ./languages { Category }
 pub type Kind = wrapper | object | value | count
 
 // Each Text is the name of a part, unless a comment says otherwise.
+//
+// Callers match on these names, so two have to stay though they're misleading:
+// - `wrong_form` has nothing to do with a plural's forms. A part was written as another kind, such
+//   as <name/> for a value, and the Kind is the one that it was declared as.
+// - `never_closed` is a wrapper that's still open when one around it closes, as b is in
+//   <a><b></a></b>, and says "expected </b>". It's `open_at_end` that says "<b> is never closed".
 pub type Problem =
   | malformed_tag
   | malformed_value
@@ -15,11 +21,11 @@ pub type Problem =
   | unclosed_plural(Text)
   | form_given_twice(Text)  // A label.
   | undeclared(Text)
-  | wrong_form(Text, Kind)
-  | no_plural_rule(Text)  // A language.
+  | wrong_form(Text, Kind)  // It's written as another kind of part.
+  | no_plural_rule(Text)    // A language.
   | needs_form(Text, Category)
   | never_closed(Text)  // It's still open when a wrapper around it closes.
-  | open_at_end(Text)
+  | open_at_end(Text)   // It's still open when the translation ends.
   | never_opened(Text)
   | crosses_form(Text)
   | blank

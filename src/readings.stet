@@ -104,7 +104,7 @@ pub spec fn crosses_edge(tokens: [Token], at: Int) -> Bool {
   start = innermost(tokens, at)
   opened_inside = open_wrappers(tokens, at).size - open_wrappers(tokens, start).size
   match token {
-    :tag(tag) => tag.form is :close and start >= 0 and opened_inside == 0
+    :tag(tag) => tag.shape is :close and start >= 0 and opened_inside == 0
     :form_end(_) | :plural_end(_) => opened_inside > 0
     else => false
   }

@@ -101,8 +101,8 @@ pub spec fn is_true_of_tag(problem: Problem, tokens: [Token], at: Int, rules: Ru
     :undeclared(name) => tag.name == name and not rules.has(name)
     :wrong_form(name, kind) => tag.name == name
       and rules.get(name)?.kind == kind
-      and not validity.is_written_as(kind, tag.form)
-    :never_closed(name) => tag.form is :close
+      and not validity.is_written_as(kind, tag.shape)
+    :never_closed(name) => tag.shape is :close
       and tag.name != name
       and validity.open_after(before) is some(open)
       and open.last() == name
@@ -113,7 +113,7 @@ pub spec fn is_true_of_tag(problem: Problem, tokens: [Token], at: Int, rules: Ru
     :never_opened(name) => validity.is_tag(token, :close, name)
       and validity.open_after(before) is some(open)
       and not open.has(name)
-    :crosses_form(name) => tag.name == name and match tag.form {
+    :crosses_form(name) => tag.name == name and match tag.shape {
       :close => readings.crosses_edge(tokens, at) and readings.open_wrappers(tokens, at).has(name)
       :open => any end, later in tokens {
         later is :form_end(_) | :plural_end(_)
@@ -126,7 +126,7 @@ pub spec fn is_true_of_tag(problem: Problem, tokens: [Token], at: Int, rules: Ru
     :wordless(name) => tag.name == name and can_be(:wordless, tokens, at, rules)
     :repeated(name) => tag.name == name and can_be(:repeated, tokens, at, rules)
     :not_allowed_inside(inner, outer) => tag.name == inner
-      and tag.form is :open | :object
+      and tag.shape is :open | :object
       and validity.depth_after(before, outer) > 0
       and rules.get(outer) is some(rule)
       and not rule.may_hold.has(inner)

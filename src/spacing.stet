@@ -1,4 +1,5 @@
 // Makes each run of spacing in a reading into one space, and drops those at its ends.
+// A "chunk" is anything that's shown between two runs, such as a word, a comma or an object.
 
 import ./output { look_up }
 import ./syntax { Token }
@@ -73,7 +74,7 @@ pub fn with_single_spacing(tokens: [Token], values: Map<Text, Text>) -> List<Tok
   spaced
 }
 
-// Splits each text into words, with an empty text in place of each stretch of spacing.
+// Splits each text into chunks, with an empty text in place of each stretch of spacing.
 fn with_gaps(tokens: [Token]) -> List<Token> {
   claim without_spacing(result) == without_spacing(tokens)
   claim parts_in(result) == parts_in(tokens)
@@ -81,13 +82,13 @@ fn with_gaps(tokens: [Token]) -> List<Token> {
 
   var split = List<Token>()
   for token in tokens {
-    if token is :text(text) { add_words(edit split, text) } else { split.push(token) }
+    if token is :text(text) { add_chunks(edit split, text) } else { split.push(token) }
   }
 
   split
 }
 
-fn add_words(edit split: List<Token>, text: Str) {
+fn add_chunks(edit split: List<Token>, text: Str) {
   claim without_spacing(split) == without_spacing(old split) + kept_bytes(text.bytes)
   claim parts_in(split) == parts_in(old split)
 
@@ -97,10 +98,10 @@ fn add_words(edit split: List<Token>, text: Str) {
       == without_spacing(old split) + kept_bytes(text.bytes)
     decreases rest.size
 
-    (word, after) = rest.cut_in(spacing)
-    if not word.is_empty() { split.push(:text(word)) }
+    (chunk, after) = rest.cut_in(spacing)
+    if not chunk.is_empty() { split.push(:text(chunk)) }
     more = after else return
-    prove kept_bytes(rest.bytes) == kept_bytes(word.bytes) + kept_bytes(more.bytes)
+    prove kept_bytes(rest.bytes) == kept_bytes(chunk.bytes) + kept_bytes(more.bytes)
     proof trimming_drops_only_spacing(more.bytes, more.bytes.skip(0, spacing))
     rest = more.trim_start_chars(spacing)
     prove kept_bytes(rest.bytes) == kept_bytes(more.bytes)
@@ -112,16 +113,16 @@ pub spec fn has_role(token: Token, values: Map<Text, Text>) -> Bool {
   match token {
     :text(_) => true
     :number(count) => values.has(count.name.value)
-    :tag(tag) => tag.form is not :value or values.has(tag.name)
+    :tag(tag) => tag.shape is not :value or values.has(tag.name)
     else => false
   }
 }
 
 fn role_of(token: Token, values: Map<Text, Text>) -> Role {
   match token {
-    :text(word) => if word.is_empty() { :gap } else { :content(Edges {}) }
+    :text(chunk) => if chunk.is_empty() { :gap } else { :content(Edges {}) }
     :number(count) => role_of_value(look_up(values, count.name.value))
-    :tag(tag) => match tag.form {
+    :tag(tag) => match tag.shape {
       :open => :open
       :close => :close
       :object => :content(Edges {})
@@ -143,16 +144,16 @@ spec fn depth_at(roles: [Role], at: Int) -> Int {
   roles[..at].count(role => role is :open) - roles[..at].count(role => role is :close)
 }
 
-// Whether a run starts straight after a word, and carries on at least as far as `end`.
-spec fn follows_word_to(roles: [Role], start: Int, end: Int) -> Bool {
+// Whether a run starts straight after a chunk, and carries on at least as far as `end`.
+spec fn follows_chunk_to(roles: [Role], start: Int, end: Int) -> Bool {
   0 < start <= end <= roles.size
     and roles[start - 1] is :content(edges)
     and not edges.ends_spaced
     and every at in start..end { roles[at] is not :content(_) }
 }
 
-spec fn is_between_words(roles: [Role], start: Int, end: Int) -> Bool {
-  follows_word_to(roles, start, end)
+spec fn is_between_chunks(roles: [Role], start: Int, end: Int) -> Bool {
+  follows_chunk_to(roles, start, end)
     and roles.get(end) is some(:content(edges))
     and not edges.starts_spaced
 }
@@ -171,7 +172,7 @@ spec fn stays_apart(roles: [Role], start: Int, end: Int, picked: [Size]) -> Bool
 spec fn gets_space(roles: [Role], at: Int) -> Bool {
   any start in 0..=at {
     any end in at..roles.size {
-      is_between_words(roles, start, end) and is_first_outermost(roles, start, end, at)
+      is_between_chunks(roles, start, end) and is_first_outermost(roles, start, end, at)
     }
   }
 }
@@ -182,33 +183,33 @@ fn gaps_to_fill(roles: [Role]) -> List<Size> {
   claim every at in result { at < roles.size and roles[at] is :gap }
   claim every at in result { gets_space(roles, at) }
 
-  // Two words that had spacing between them never run together.
+  // Two chunks that had spacing between them never run together.
   claim every start in 0..roles.size {
     every end in start..roles.size {
-      if is_between_words(roles, start, end) { stays_apart(roles, start, end, result) }
+      if is_between_chunks(roles, start, end) { stays_apart(roles, start, end, result) }
     }
   }
 
   spec var run_start = 0
-  var picked = List<Size>(), depth = 0, follows_word = false, best: Gap? = none
+  var picked = List<Size>(), depth = 0, follows_chunk = false, best: Gap? = none
   for at, role in roles {
     invariant depth == depth_at(roles, at)
     invariant 0 <= run_start <= at and (run_start == 0 or roles[run_start - 1] is :content(_))
     invariant every other in run_start..at { roles[other] is not :content(_) }
-    invariant follows_word == follows_word_to(roles, run_start, at)
+    invariant follows_chunk == follows_chunk_to(roles, run_start, at)
     invariant if best is some(gap) {
-      follows_word
+      follows_chunk
         and is_first_outermost(roles, run_start, at, gap.at)
         and gap.depth == depth_at(roles, gap.at)
     }
 
-    invariant if best is none and follows_word {
+    invariant if best is none and follows_chunk {
       every other in run_start..at { roles[other] is not :gap }
     }
 
     invariant every start in 0..at {
       every end in start..at {
-        if is_between_words(roles, start, end) { stays_apart(roles, start, end, picked) }
+        if is_between_chunks(roles, start, end) { stays_apart(roles, start, end, picked) }
       }
     }
 
@@ -217,7 +218,7 @@ fn gaps_to_fill(roles: [Role]) -> List<Size> {
       :close => depth -= 1
       :empty => {}
       :gap => {
-        is_best = if best is some(gap) { depth < gap.depth } else { follows_word }
+        is_best = if best is some(gap) { depth < gap.depth } else { follows_chunk }
         if is_best { best = Gap { at, depth } }
       }
       :content(edges) => {
@@ -225,7 +226,7 @@ fn gaps_to_fill(roles: [Role]) -> List<Size> {
 
         spec run_start = at + 1
         best = none
-        follows_word = not edges.ends_spaced
+        follows_chunk = not edges.ends_spaced
       }
     }
   }

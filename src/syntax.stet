@@ -7,10 +7,10 @@ import ./problem { Fault, Problem }
 import ./readings
 
 // These are written <name>, </name>, <name/> and {name}.
-pub type Form = open | close | object | value
+pub type Shape = open | close | object | value
 
 // The offset is where the tag starts in the translation, in bytes.
-pub data Tag { form: Form, name: Text, offset: Size }
+pub data Tag { shape: Shape, name: Text, offset: Size }
 
 // A plural's opening brace, or a # in one of its forms. They share one name, so that a long name
 // and many #s can't fill the memory.
@@ -194,7 +194,7 @@ fn read_text_in_form(edit input: Scanner, offset: Size) -> Text fails Fault {
 
 fn read_after_brace(edit input: Scanner, offset: Size) -> Token fails Fault {
   name = read_name(edit input) else fail Fault { problem: :malformed_value, offset }
-  if input.eat(`}`) { return :tag(Tag { form: :value, name, offset }) }
+  if input.eat(`}`) { return :tag(Tag { shape: :value, name, offset }) }
   if not input.eat(",") { fail Fault { problem: :malformed_value, offset } }
   if read_name(edit input) == "plural" and input.eat(",") {
     return :plural(CountUse { name: Frozen.of(name), offset })
@@ -248,13 +248,13 @@ fn read_tag(edit input: Scanner, offset: Size) -> Tag? {
   skip_spaces(edit input)
   is_closing = input.eat("/")
   name = try read_name(edit input)
-  form: Form = if is_closing { :close } else if input.eat("/") { :object } else { :open }
+  shape: Shape = if is_closing { :close } else if input.eat("/") { :object } else { :open }
 
   // With no slash to mark it as a tag, this is prose, as in "<< oui >>".
-  if form is :open and starts_with_space { return none }
+  if shape is :open and starts_with_space { return none }
 
   skip_spaces(edit input)
-  if input.eat(">") { Tag { form, name, offset } } else { none }
+  if input.eat(">") { Tag { shape, name, offset } } else { none }
 }
 
 // Translation tools often add spaces around a name, which don't change its meaning. Nor do

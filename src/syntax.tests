@@ -3,7 +3,7 @@ fn outline(source: Str) -> Text {
   tokenize(source)
     .map(token => match token {
       :text(text) => text
-      :tag(tag) => "[{tag.form} {tag.name}]"
+      :tag(tag) => "[{tag.shape} {tag.name}]"
       :number(count) => "[# {count.name}]"
       :plural(count) => "[plural {count.name}"
       :form(form) => "[{form.label}:"
@@ -12,7 +12,7 @@ fn outline(source: Str) -> Text {
     .join("")
 }
 
-test "each form of tag is read" {
+test "each shape of tag is read" {
   expect outline(`Hi {name}, read <terms>this</terms> <icon/>`)
     == "Hi [value name], read [open terms]this[close terms] [object icon]"
   expect outline(`<0>{first_name}</условия>`) == "[open 0][value first_name][close условия]"
@@ -152,14 +152,14 @@ fn model_tokens(written: Str, place: Place) -> List<Token> fails Fault {
     next = rest.char_list().first_where(c => c != '\u{200e}') else ' '
     if first is '<' | '{' {
       (inside, after) = if first == '<' { rest.cut('>') } else { rest.cut('}') }
-      (form, name) = if first == '<' {
-        model_form(inside)
+      (shape, name) = if first == '<' {
+        model_shape(inside)
       } else {
-        (Form.value, unicode.trim(inside))
+        (Shape.value, unicode.trim(inside))
       }
 
       if after is not none and is_model_name(name) {
-        tokens.push(:tag(Tag { form, name, offset }))
+        tokens.push(:tag(Tag { shape, name, offset }))
         at += inside.size + 1
         continue
       }
@@ -183,7 +183,7 @@ fn model_tokens(written: Str, place: Place) -> List<Token> fails Fault {
   tokens
 }
 
-fn model_form(inside: Str) -> (Form, Str) {
+fn model_shape(inside: Str) -> (Shape, Str) {
   trimmed = unicode.trim(inside)
   if trimmed.strip_prefix("/") is some(name) { return (:close, unicode.trim(name)) }
   if trimmed.strip_suffix("/") is some(name) { return (:object, unicode.trim(name)) }

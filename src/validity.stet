@@ -4,13 +4,13 @@
 import unicode
 import ./checks { Rules, is_visible }
 import ./problem { Kind }
-import ./syntax { Form, Tag, Token }
+import ./syntax { Shape, Tag, Token }
 
-pub spec fn is_written_as(kind: Kind, form: Form) -> Bool {
+pub spec fn is_written_as(kind: Kind, shape: Shape) -> Bool {
   match kind {
-    :wrapper => form is :open | :close
-    :object => form is :object
-    :value | :count => form is :value
+    :wrapper => shape is :open | :close
+    :object => shape is :object
+    :value | :count => shape is :value
   }
 }
 
@@ -20,7 +20,7 @@ pub spec fn is_declared(token: Token, rules: Rules) -> Bool {
   }
 
   :tag(tag) = token else return true
-  rules.get(tag.name) is some(rule) and is_written_as(rule.kind, tag.form)
+  rules.get(tag.name) is some(rule) and is_written_as(rule.kind, tag.shape)
 }
 
 pub spec fn has_only_declared(tokens: [Token], rules: Rules) -> Bool {
@@ -28,7 +28,7 @@ pub spec fn has_only_declared(tokens: [Token], rules: Rules) -> Bool {
 }
 
 pub spec fn use_count(tokens: [Token], name: Str) -> Int {
-  tokens.count(token => token is :tag(tag) and tag.name == name and tag.form is not :close)
+  tokens.count(token => token is :tag(tag) and tag.name == name and tag.shape is not :close)
 }
 
 pub spec fn has_all_required(tokens: [Token], rules: Rules) -> Bool {
@@ -45,7 +45,7 @@ pub spec fn repeats_as_allowed(tokens: [Token], rules: Rules) -> Bool {
 
 pub spec fn is_second_use(before: [Token], token: Token, rules: Rules) -> Bool {
   :tag(tag) = token else return false
-  tag.form is not :close and may_not_repeat(rules, tag.name) and use_count(before, tag.name) == 1
+  tag.shape is not :close and may_not_repeat(rules, tag.name) and use_count(before, tag.name) == 1
 }
 
 pub spec fn may_not_repeat(rules: Rules, name: Str) -> Bool {
@@ -54,14 +54,14 @@ pub spec fn may_not_repeat(rules: Rules, name: Str) -> Bool {
 
 // How many wrappers of this name are still open after the tokens.
 pub spec fn depth_after(tokens: [Token], name: Str) -> Int {
-  tokens.count(token => token is :tag(tag) and tag.name == name and tag.form is :open)
-    - tokens.count(token => token is :tag(tag) and tag.name == name and tag.form is :close)
+  tokens.count(token => token is :tag(tag) and tag.name == name and tag.shape is :open)
+    - tokens.count(token => token is :tag(tag) and tag.name == name and tag.shape is :close)
 }
 
 pub spec fn may_follow(before: [Token], token: Token, rules: Rules) -> Bool {
   :tag(tag) = token else return true
   every outer, rule in rules {
-    if tag.form is :open | :object and depth_after(before, outer) > 0 {
+    if tag.shape is :open | :object and depth_after(before, outer) > 0 {
       rule.may_hold.has(tag.name)
     }
   }
@@ -76,7 +76,7 @@ pub spec fn open_after(tokens: [Token]) -> [Text]? {
   last = tokens.last() else return []
   open = try open_after(tokens[..tokens.size - 1])
   :tag(tag) = last else return open
-  match tag.form {
+  match tag.shape {
     :open => open + [tag.name]
     :close => if open.last() == tag.name { open[..open.size - 1] } else { none }
     :object | :value => open
@@ -90,7 +90,7 @@ pub spec fn open_starts(tokens: [Token]) -> [Int] {
   last = tokens.last() else return []
   starts = open_starts(tokens[..tokens.size - 1])
   :tag(tag) = last else return starts
-  match tag.form {
+  match tag.shape {
     :open => starts + [tokens.size - 1]
     :close => starts[..max(starts.size - 1, 0)]
     :object | :value => starts
@@ -100,7 +100,7 @@ pub spec fn open_starts(tokens: [Token]) -> [Int] {
 pub spec fn lists_open_tags(tokens: [Token], tags: [Tag]) -> Bool {
   starts = open_starts(tokens)
   tags.size == starts.size and every depth, start in starts {
-    tokens[start] is :tag(tag) and tag == tags[depth] and tag.form is :open
+    tokens[start] is :tag(tag) and tag == tags[depth] and tag.shape is :open
   }
 }
 
@@ -118,7 +118,7 @@ pub proof fn mismatch_is_final(tokens: [Token], at: Int) {
 pub spec fn shows_something(token: Token) -> Bool {
   match token {
     :text(text) => any c in text.chars { is_visible(c) }
-    :tag(tag) => tag.form is :object | :value
+    :tag(tag) => tag.shape is :object | :value
     :number(_) => true
     else => false
   }
@@ -128,8 +128,8 @@ pub spec fn is_blank(tokens: [Token]) -> Bool {
   every token in tokens { not shows_something(token) }
 }
 
-pub spec fn is_tag(token: Token, form: Form, name: Str) -> Bool {
-  token is :tag(tag) and tag.form == form and tag.name == name
+pub spec fn is_tag(token: Token, shape: Shape, name: Str) -> Bool {
+  token is :tag(tag) and tag.shape == shape and tag.name == name
 }
 
 pub spec fn is_required(rules: Rules, name: Str) -> Bool {
@@ -145,7 +145,7 @@ pub spec fn is_unfilled(tokens: [Token], name: Str) -> Bool {
 
 pub spec fn closes_empty(before: [Token], token: Token, rules: Rules) -> Bool {
   :tag(tag) = token else return false
-  tag.form is :close and is_required(rules, tag.name) and is_unfilled(before, tag.name)
+  tag.shape is :close and is_required(rules, tag.name) and is_unfilled(before, tag.name)
 }
 
 pub spec fn fills_required(tokens: [Token], rules: Rules) -> Bool {
@@ -170,7 +170,7 @@ pub spec fn needs_words(rules: Rules, name: Str) -> Bool {
 pub spec fn closes_wordless(before: [Token], token: Token, rules: Rules) -> Bool {
   :tag(tag) = token else return false
   start = open_starts(before).last() else return false
-  tag.form is :close and needs_words(rules, tag.name) and not has_words_from(before, start)
+  tag.shape is :close and needs_words(rules, tag.name) and not has_words_from(before, start)
 }
 
 pub spec fn has_needed_words(tokens: [Token], rules: Rules) -> Bool {

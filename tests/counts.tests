@@ -1,35 +1,46 @@
-import sentences { Declaration, Occurs, Problem, object, value, wrapper }
-import ./helpers { Element, problem_with, tree }
+// Declaring a count, and giving it a number.
 
-test "a translation that omits a required link is rejected, with the reason" {
-  declaration = Declaration<Element>([wrapper("terms", :link("/terms"))])
-  source = each("Lisez nos conditions", `Lisez \<terms>nos conditions\</terms>`)
-  expect declaration.check("fr", source) fails rejection
-    and "{rejection}" == "fr: <terms>…</terms> is required, but is missing"
+import sentences { Count, Declaration, Part, ValueError, count, value }
+import ./helpers { Element, Node, problem_with, tree }
+
+const parts: List<Part<Element>> = [count("n"), value("name", occurs: :any_number)]
+
+fn rendered(source: Str, counts: [Count], values: [(Str, Str)] = [("name", "Ann")]) -> List<Node> {
+  tree(Declaration(parts).check("en", source), values, counts)
 }
 
-fn problems_for_up_to_three_icons(occurs: Occurs) -> List<Problem?> {
-  [0, 1, 2, 3].map(count => problem_with("a" + "<i/>".repeat(count), [object("i", :icon, occurs)]))
+fn n(number: Int) -> Count { Count { name: "n", number } }
+
+test "a count is shown as its digits, unless it's given a text" {
+  expect rendered(`{n}`, [n(0)]) == [:text("0")]
+  expect rendered(`{n} of {n}`, [n(1200)]) == [:text("1200 of 1200")]
+  expect rendered(`{n}`, [Count { name: "n", number: 1200, text: 1200.with_commas() }])
+    == [:text("1,200")]
 }
 
-test "each choice of occurs allows just its counts" {
-  missing = Problem.missing("i", :object)
-  repeated = Problem.repeated("i")
-  expect problems_for_up_to_three_icons(:once) == [missing, none, repeated, repeated]
-  expect problems_for_up_to_three_icons(:at_most_once) == [none, none, repeated, repeated]
-  expect problems_for_up_to_three_icons(:at_least_once) == [missing, none, none, none]
-  expect problems_for_up_to_three_icons(:any_number) == [none, none, none, none]
+test "any text for a count is text" (text: Text) {
+  expect rendered(`\<{n}>`, [Count { name: "n", number: 1, text }]) == [:text("<{text}>")]
 }
 
-test "by default every part is required, and only a value may repeat" {
-  expect problem_with("a", [object("i", :icon)]) == :missing("i", :object)
-  expect problem_with("a", [value("v")]) == :missing("v", :value)
-  expect problem_with("<b>a</b><b>a</b>", [wrapper("b", :bold)]) == :repeated("b")
-  expect problem_with("<i/><i/>", [object("i", :icon)]) == :repeated("i")
-  expect problem_with(`{v}{v}`, [value("v")]) is none
+test "a missing, repeated or negative count is refused, even if this language doesn't use it" {
+  source = each(`{n}`, "a")
+  expect rendered(source, []) fails ValueError(:not_given("n"))
+  expect rendered(source, [n(1), n(1)]) fails ValueError(:given_twice("n"))
+  expect rendered(source, [n(each(-1, Int.min_value()))]) fails ValueError(:negative("n"))
 }
 
-test "an optional value has to be given even if this language doesn't use it" {
-  sentence = Declaration<Element>([value("name", occurs: :any_number)]).check("en", "Hello")
-  expect tree(sentence) fails :not_given("name")
+test "a value and a count can't stand in for each other, or share a name" {
+  expect rendered("a", [], [("name", "Ann"), ("n", "1")]) fails ValueError(:not_given("n"))
+  expect rendered("a", [n(1), Count { name: "name", number: 1 }], []) fails ValueError(
+    :not_given("name")
+  )
+  expect rendered("a", [n(1)], [("name", "Ann"), ("n", "1")]) fails ValueError(:given_twice("n"))
+}
+
+test "a count that wasn't declared is ignored" {
+  expect rendered(`{n}`, [Count { name: "k", number: each(-1, 2) }, n(1)]) == [:text("1")]
+}
+
+test "a count can't be written as a tag" {
+  expect problem_with(each("<n>a</n>", "<n/>"), parts) == :wrong_form("n", :count)
 }

@@ -23,7 +23,7 @@ test "declared parts are accepted in any order" {
   expect problem_with(`<icon/> <b>b</b> <terms>a</terms> {name}`, parts) is none
 }
 
-test "a part that wasn't declared is rejected, in any form" {
+test "a part that wasn't declared is rejected, in any shape" {
   source = each("<script>a</script>", "</script>", "<script/>", `{script}`)
   expect problem_with(source, parts) == :undeclared("script")
 }

@@ -23,7 +23,7 @@ test "a mistake in syntax says what to write, and where" {
     == `fr, line 2, column 4: expected {name}, or \{ or \} for the brace itself`
 }
 
-test "a wrong name or form is reported at its tag" {
+test "a wrong name or shape is reported at its tag" {
   expect reason_for("é <ad/>") == "fr, line 1, column 3: this sentence has no part named 'ad'"
   expect reason_for("é <terms/>")
     == "fr, line 1, column 3: 'terms' has to be written as <terms>…</terms>"
@@ -83,7 +83,7 @@ test "bad nesting is reported at the inner part" {
 }
 
 // Each mistake is added after the ones that it has to win over, so reading order can't decide.
-test "problems are looked for in the order syntax, names, pairing, content, counts and nesting" {
+test "problems are looked for in the order syntax, names, pairing, content, repeats and nesting" {
   var source = `<b><icon/></b><terms>{name}</terms>`
   expect problem_with(source, parts) == :not_allowed_inside("icon", "b")
   source += "<icon/>"

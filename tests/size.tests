@@ -39,20 +39,20 @@ test "so is one in which every link is a different one" {
   expect declaration.check("en", source).render([], _ => 0, (_, _) => 1).sum() == repeats
 }
 
-table Shape | source: Str {
-  wrappers  | "<#>a</#>"
-  objects   | "<#/>"
-  values    | `{#}`
+table PartKind | source: Str {
+  wrappers     | "<#>a</#>"
+  objects      | "<#/>"
+  values       | `{#}`
 }
 
 test "so is one with very many different parts, in any mix of kinds, inside a wrapper" {
-  shapes = [each(Shape.all), each(Shape.all)]
+  kinds = [each(PartKind.all), each(PartKind.all)]
   names = List.filled_by(repeats, number => "{number}")
   var parts: List<Part<Element>> = [wrapper("b", :bold, may_hold: names)], source = ""
   for number, name in names {
-    shape = shapes[number % 2]
-    source.add(shape.source.replace("#", name))
-    parts.push(match shape {
+    kind = kinds[number % 2]
+    source.add(kind.source.replace("#", name))
+    parts.push(match kind {
       :wrappers => wrapper(name, :bold)
       :objects => object(name, :icon)
       :values => value(name)
@@ -116,17 +116,17 @@ test "a very long name isn't copied for each #" {
 fn single_spaced(source: Str) -> (Text, Int) {
   parts = [wrapper("b", Element.bold, occurs: :any_number, may_hold: ["b"])]
   sentence = Declaration(parts, single_spaced: true).check("en", source)
-  var words = ""
+  var all_text = ""
   wrappers = sentence.render(
     [],
     text => {
-      words.add(text)
+      all_text.add(text)
       0
     },
     (_, inner) => inner.sum() + 1,
   )
 
-  (words, wrappers.sum())
+  (all_text, wrappers.sum())
 }
 
 test "very many runs of spacing, or a very long or deep one, are single-spaced in good time" {

@@ -86,7 +86,7 @@ test "of empty and wordless wrappers, the first to close is reported" {
   expect problem_with("<terms>.<help></help></terms>", both) == :empty("help")
 }
 
-test "missing words come after pairing and a blank translation, and before counts and nesting" {
+test "missing words come after pairing and a blank translation, and before repeats and nesting" {
   expect problem_with("<terms>.</terms><b>", parts()) == :open_at_end("b")
   expect problem_with("<terms> </terms>", parts(each(Occurs.all))) == :blank
   expect problem_with("<b><icon/><icon/></b><terms>.</terms>", parts()) == :wordless("terms")
