@@ -11,10 +11,10 @@ import ./sentences {
 import ./src/checks { Rules }
 import ./src/output { assemble }
 import ./src/plurals { Numbers }
-import ./src/readings
+import ./specs/readings
 import ./src/spacing
 import ./src/syntax { Token, tokenize }
-import ./src/validity
+import ./specs/validity
 
 spec fn is_usable(declaration: Declaration<Int>, catalog: Map<Text, Text>, language: Str) -> Bool {
   catalog.get(language) is some(source) and declaration.check(language, source) succeeds

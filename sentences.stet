@@ -11,11 +11,11 @@ import ./src/languages { PluralRules }
 import ./src/output { assemble }
 import ./src/plurals { Numbers, reading_for }
 import ./src/problem { Fault }
-import ./src/readings
-import ./src/reasons
+import ./specs/readings
+import ./specs/reasons
 import ./src/spacing { with_single_spacing }
 import ./src/syntax { Token, is_name, tokenize }
-import ./src/validity
+import ./specs/validity
 
 pub type Occurs = checks.Occurs
 pub type Kind = problem.Kind

@@ -1,6 +1,6 @@
 // What follows from the way that plurals and their forms nest.
 
-import ../src/readings { all_fit, fits_after, innermost, is_nested, open_blocks }
+import ../specs/readings { all_fit, fits_after, innermost, is_nested, open_blocks }
 import ../src/syntax { Token }
 
 pub spec fn is_between_forms(tokens: [Token], end: Int) -> Bool {

@@ -2,7 +2,7 @@
 // asking whether any whole reading does.
 
 import ../src/checks { Rules }
-import ../src/readings {
+import ../specs/readings {
   Breach, all_readings, can_be, innermost, is_breach, is_later_form, is_nested, readings_to,
 }
 import ../src/syntax { Token }

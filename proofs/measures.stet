@@ -2,9 +2,9 @@
 // finds the worst that the number can be on any reading.
 
 import ../src/presence { Sought }
-import ../src/readings { is_later_form, is_plain, readings_to }
+import ../specs/readings { is_later_form, is_plain, readings_to }
 import ../src/syntax { Token }
-import ../src/validity { shows_something, shows_words }
+import ../specs/validity { shows_something, shows_words }
 
 // `lack` is 1 until what's sought is met, and then 0.
 pub spec type Measure = unfilled | wordless | uses(Text) | lack(Sought)

@@ -3,7 +3,7 @@
 
 import ../src/languages { PluralRule }
 import ../src/plurals { Numbers }
-import ../src/readings {
+import ../specs/readings {
   all_readings, has_distinct_labels, has_needed_forms, has_plural, innermost, is_hidden, is_nested,
   is_plain, is_wrong_form, readings_to, shown,
 }

@@ -1,9 +1,9 @@
 // Why a part's latest use is enough to tell whether another would be a repeat.
 
 import ../src/checks { Rules }
-import ../src/readings { can_be, innermost, is_breach, is_nested, open_blocks, readings_to }
+import ../specs/readings { can_be, innermost, is_breach, is_nested, open_blocks, readings_to }
 import ../src/syntax { Token }
-import ../src/validity { may_not_repeat, repeats_as_allowed, use_count }
+import ../specs/validity { may_not_repeat, repeats_as_allowed, use_count }
 import ./blocks {
   blocks_around_innermost, innermost_after_next, innermost_plural, is_between_forms,
 }

@@ -12,10 +12,10 @@ import ./languages { PluralRule, PluralRules }
 import ./plurals { check_forms }
 import ./presence { always_used, presence_of }
 import ./problem { Fault, Kind }
-import ./readings { is_nested, open_blocks }
-import ./reasons
+import ../specs/readings { is_nested, open_blocks }
+import ../specs/reasons
 import ./syntax { Shape, Tag, Token, end_block, form_at, is_first_form }
-import ./validity
+import ../specs/validity
 
 // How many times a translation may use a part.
 pub table Occurs | is_required: Bool | may_repeat: Bool {

@@ -4,8 +4,8 @@ import ../proofs/blocks { innermost_after_next }
 import ../proofs/picking { can_pick, walk_is_right, walked }
 import ./languages { Category, PluralRule, PluralRules, plural_rule }
 import ./problem { Fault }
-import ./readings { has_form }
-import ./reasons
+import ../specs/readings { has_form }
+import ../specs/reasons
 import ./syntax { Token, form_at }
 
 // The number that was given for each count.

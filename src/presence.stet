@@ -4,7 +4,7 @@
 import ../proofs/blocks { stack_after_next }
 import ../proofs/tallies { lists_always, tally }
 import ./checks { is_content }
-import ./readings { is_nested, open_blocks }
+import ../specs/readings { is_nested, open_blocks }
 import ./syntax { Token, end_block, form_at, is_first_form }
 
 // Anything that a reader can see, or a use of the part that has this name.

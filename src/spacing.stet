@@ -3,7 +3,7 @@
 
 import ./output { look_up }
 import ./syntax { Token }
-import ./validity
+import ../specs/validity
 
 const spacing = ascii_set(" \t\r\n")
 

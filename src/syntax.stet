@@ -4,7 +4,7 @@ import scan { Scanner }
 import unicode { is_default_ignorable }
 import ./languages { Category }
 import ./problem { Fault, Problem }
-import ./readings
+import ../specs/readings
 
 // These are written <name>, </name>, <name/> and {name}.
 pub type Shape = open | close | object | value

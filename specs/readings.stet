@@ -1,10 +1,10 @@
 // Defines the readings of a translation that has plurals. Like validity.stet, it's never run.
 // A "block" is a plural or a form, and `end` is always a number of tokens from the start.
 
-import ./checks { Rules }
-import ./languages { Category, PluralRule }
-import ./plurals { Numbers }
-import ./syntax { Token }
+import ../src/checks { Rules }
+import ../src/languages { Category, PluralRule }
+import ../src/plurals { Numbers }
+import ../src/syntax { Token }
 import ./validity
 
 // The index of each block that's still open after the tokens, with the innermost last.

@@ -2,9 +2,9 @@
 // definitions, which are never run. They share only `is_visible` and `unicode` with the code.
 
 import unicode
-import ./checks { Rules, is_visible }
-import ./problem { Kind }
-import ./syntax { Shape, Tag, Token }
+import ../src/checks { Rules, is_visible }
+import ../src/problem { Kind }
+import ../src/syntax { Shape, Tag, Token }
 
 pub spec fn is_written_as(kind: Kind, shape: Shape) -> Bool {
   match kind {
