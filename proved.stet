@@ -8,7 +8,7 @@ import ./sentences {
   Count, Declaration, NoUsableTranslation, PluralRule, Rejection, Sentence, are_good_arguments,
   arguments, is_true_of_arguments, shows_a_good_reading,
 }
-import ./src/checks { Rules }
+import ./src/rules { Rules }
 import ./src/output { assemble }
 import ./src/plurals { Numbers }
 import ./specs/readings

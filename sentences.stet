@@ -6,19 +6,21 @@ pub module
 import scan
 import ./proofs/picking
 import ./proofs/usable
-import ./src/checks { Rule, Rules, check_tokens }
+import ./specs/readings
+import ./specs/reasons
+import ./specs/validity
+import ./src/characters { is_name }
+import ./src/checks { check_tokens }
 import ./src/languages { PluralRules }
 import ./src/output { assemble }
 import ./src/plurals { Numbers, reading_for }
 import ./src/problem { Fault }
-import ./specs/readings
-import ./specs/reasons
+import ./src/rules { Rule, Rules }
 import ./src/spacing { with_single_spacing }
-import ./src/syntax { Token, is_name, tokenize }
-import ./specs/validity
+import ./src/syntax { Token, tokenize }
 
-pub type Occurs = checks.Occurs
-pub type Kind = problem.Kind
+pub type Occurs = rules.Occurs
+pub type Kind = rules.Kind
 pub type Problem = problem.Problem
 pub type Category = languages.Category
 pub type PluralRule = languages.PluralRule

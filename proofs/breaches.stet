@@ -1,10 +1,10 @@
 // The checks ask of each token whether any way of reaching it breaks a rule. That's the same as
 // asking whether any whole reading does.
 
-import ../src/checks { Rules }
 import ../specs/readings {
-  Breach, all_readings, can_be, innermost, is_breach, is_later_form, is_nested, readings_to,
+  Breach, can_be, innermost, is_breach, is_later_form, is_nested, readings_to,
 }
+import ../src/rules { Rules }
 import ../src/syntax { Token }
 import ./blocks { innermost_after_next, none_open_at_end }
 

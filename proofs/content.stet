@@ -1,11 +1,9 @@
 // What the counts of unfilled and wordless wrappers say about a closing tag.
 
-import ../src/checks { Rules }
-import ../specs/readings {
-  can_be, is_breach, is_nested, open_wrappers, pairs_within_forms, readings_to,
-}
-import ../src/syntax { Token }
+import ../specs/readings { can_be, is_breach, is_nested, pairs_within_forms, readings_to }
 import ../specs/validity
+import ../src/rules { Rules }
+import ../src/syntax { Token }
 import ./breaches { avoids, avoids_with_next, no_reading_breaks, none_can_be }
 import ./measures { is_the_worst, measured, worst }
 import ./pairing { same_wrappers_open }

@@ -1,10 +1,10 @@
 // Each check follows a number along a reading. Where forms meet it keeps the larger, and so it
 // finds the worst that the number can be on any reading.
 
-import ../src/presence { Sought }
 import ../specs/readings { is_later_form, is_plain, readings_to }
-import ../src/syntax { Token }
 import ../specs/validity { shows_something, shows_words }
+import ../src/presence { Sought }
+import ../src/syntax { Token }
 
 // `lack` is 1 until what's sought is met, and then 0.
 pub spec type Measure = unfilled | wordless | uses(Text) | lack(Sought)

@@ -1,10 +1,8 @@
 // If no wrapper crosses a form's edge, every reading has the same wrappers open at each point.
 
-import ../specs/readings {
-  innermost, is_nested, is_later_form, is_plain, open_wrappers, pairs_within_forms, readings_to,
-}
-import ../src/syntax { Token }
+import ../specs/readings { innermost, is_nested, open_wrappers, pairs_within_forms, readings_to }
 import ../specs/validity { mismatch_is_final, open_after }
+import ../src/syntax { Token }
 import ./blocks { innermost_after_next, is_between_forms }
 
 proof fn outer_wrappers_stay_open(tokens: [Token], end: Int) {

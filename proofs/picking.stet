@@ -1,12 +1,12 @@
 // The backward walk in `reading_for` finds just what should be shown, and that's one of the
 // readings.
 
-import ../src/languages { PluralRule }
-import ../src/plurals { Numbers }
 import ../specs/readings {
   all_readings, has_distinct_labels, has_needed_forms, has_plural, innermost, is_hidden, is_nested,
-  is_plain, is_wrong_form, readings_to, shown,
+  is_wrong_form, readings_to, shown,
 }
+import ../src/languages { PluralRule }
+import ../src/plurals { Numbers }
 import ../src/syntax { Token }
 import ./blocks {
   blocks_around_innermost, innermost_after_next, is_between_forms, none_open_at_end,

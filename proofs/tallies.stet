@@ -1,10 +1,10 @@
 // What the loops in presence.stet have found at each point, and what that says of the readings.
 
-import ../src/presence { Presence, Sought, one_after_another, one_or_other }
-import ../specs/readings { all_readings, innermost, is_later_form, is_nested }
+import ../specs/readings { all_readings, innermost, is_nested }
 import ../specs/reasons { is_missing_from_form }
-import ../src/syntax { Token }
 import ../specs/validity { is_blank, use_count }
+import ../src/presence { Presence, Sought, one_after_another, one_or_other }
+import ../src/syntax { Token }
 import ./blocks { innermost_after_next, innermost_plural, is_between_forms, none_open_at_end }
 import ./measures { is_match, is_the_worst, measured, worst }
 

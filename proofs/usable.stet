@@ -1,12 +1,12 @@
 // Puts the checks together: they all pass just if every reading keeps the rules.
 
-import ../src/checks { Rules }
 import ../specs/readings {
   all_keep_rules, all_readings, can_be, is_breach, is_nested, is_plain, pairs_within_forms,
   readings_to,
 }
-import ../src/syntax { Token }
 import ../specs/validity { depth_after, may_follow, open_after }
+import ../src/rules { Rules }
+import ../src/syntax { Token }
 import ./breaches { avoids, none_can_be, tokens_decide }
 import ./pairing { same_wrappers_open }
 import ./repeats { no_second_use }

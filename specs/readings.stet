@@ -1,9 +1,9 @@
 // Defines the readings of a translation that has plurals. Like validity.stet, it's never run.
 // A "block" is a plural or a form, and `end` is always a number of tokens from the start.
 
-import ../src/checks { Rules }
 import ../src/languages { Category, PluralRule }
 import ../src/plurals { Numbers }
+import ../src/rules { Rules }
 import ../src/syntax { Token }
 import ./validity
 

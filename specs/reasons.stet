@@ -1,10 +1,10 @@
 // Defines when the reason that's given for a rejection is true. Like validity.stet, it's never run.
 
-import ../src/checks { Rules }
 import ../src/languages { PluralRule }
 import ../src/problem { Fault, Problem }
-import ./readings { all_readings, can_be }
+import ../src/rules { Rules }
 import ../src/syntax { Token }
+import ./readings { all_readings, can_be }
 import ./validity
 
 // Whether the translation has this problem, and has it at the token that the fault points to.

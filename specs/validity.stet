@@ -2,8 +2,8 @@
 // definitions, which are never run. They share only `is_visible` and `unicode` with the code.
 
 import unicode
-import ../src/checks { Rules, is_visible }
-import ../src/problem { Kind }
+import ../src/characters { is_visible }
+import ../src/rules { Kind, Rules }
 import ../src/syntax { Shape, Tag, Token }
 
 pub spec fn is_written_as(kind: Kind, shape: Shape) -> Bool {

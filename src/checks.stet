@@ -1,6 +1,5 @@
 // Decides whether a translation's tokens keep the rules that the programmer declared.
 
-import unicode
 import ../proofs/blocks { stack_after_next }
 import ../proofs/breaches { none_can_be }
 import ../proofs/content { worst_counts_decide }
@@ -8,27 +7,16 @@ import ../proofs/measures { worst }
 import ../proofs/repeats
 import ../proofs/tallies
 import ../proofs/usable
+import ../specs/readings { is_nested, open_blocks }
+import ../specs/reasons
+import ../specs/validity
+import ./characters { is_word_char }
 import ./languages { PluralRule, PluralRules }
 import ./plurals { check_forms }
 import ./presence { always_used, presence_of }
-import ./problem { Fault, Kind }
-import ../specs/readings { is_nested, open_blocks }
-import ../specs/reasons
+import ./problem { Fault }
+import ./rules { Kind, Rules, rule_for }
 import ./syntax { Shape, Tag, Token, end_block, form_at, is_first_form }
-import ../specs/validity
-
-// How many times a translation may use a part.
-pub table Occurs | is_required: Bool | may_repeat: Bool {
-  once           | true              | false
-  at_most_once   | false             | false
-  at_least_once  | true              | true
-  any_number     | false             | true
-}
-
-pub data Rule { kind: Kind, occurs: Occurs, may_hold: Set<Text> = Set(), needs_words: Bool = false }
-
-// The rule for each declared name.
-pub type Rules = Map<Text, Rule>
 
 table suits(shape: Shape, kind: Kind) -> Bool {
   :open or :close | :wrapper         => true
@@ -167,7 +155,7 @@ fn check_content(tokens: [Token], rules: Rules) fails Fault {
       }
     }
 
-    if is_content(token) { unfilled = 0 }
+    if presence.is_content(token) { unfilled = 0 }
     if wordless > 0 and has_words(token) { wordless = 0 }
     :tag(tag) = token else continue
     if tag.shape is :open {
@@ -187,38 +175,10 @@ fn check_content(tokens: [Token], rules: Rules) fails Fault {
   }
 }
 
-pub fn is_content(token: Token) -> Bool {
-  claim result == validity.shows_something(token)
-
-  match token {
-    :text(text) => text.chars.any(is_visible)
-    :tag(tag) => tag.shape is :object | :value
-    :number(_) => true
-    :plural(_) | :form(_) | :form_end(_) | :plural_end(_) => false
-  }
-}
-
 fn has_words(token: Token) -> Bool {
   claim result == validity.shows_words(token)
 
   token is :text(text) and text.chars.any(is_word_char)
-}
-
-// A few letters draw nothing, such as the Hangul fillers.
-fn is_word_char(c: Char) -> Bool {
-  (unicode.is_letter(c) or unicode.is_digit(c)) and is_visible(c)
-}
-
-// Unicode counts these as symbols or letters, though nothing is drawn for them: the braille blank,
-// the stand-in for a lost object, two blank hieroglyphs and the null notehead.
-const drawn_blank: List<Char> = ['\u{2800}', '\u{fffc}', '\u{13441}', '\u{13442}', '\u{1d159}']
-
-// A mark such as an accent doesn't count, since it's drawn on its neighbor and has no width.
-pub fn is_visible(c: Char) -> Bool {
-  not (c.is_space()
-    or drawn_blank.has(c)
-    or unicode.is_default_ignorable(c)
-    or unicode.category(c) is :control | :format | :nonspacing_mark | :enclosing_mark)
 }
 
 fn check_repeats(tokens: [Token], rules: Rules) fails Fault {
@@ -313,8 +273,4 @@ fn check_nesting(tokens: [Token], rules: Rules) fails Fault {
       if depths[tag.name] == 0 { depths.swap_remove(tag.name) }
     }
   }
-}
-
-fn rule_for(rules: Rules, name: Str) -> read Rule {
-  rules.get(name) else panic("names are checked before anything else")
 }

@@ -2,10 +2,10 @@
 
 import ../proofs/blocks { innermost_after_next }
 import ../proofs/picking { can_pick, walk_is_right, walked }
-import ./languages { Category, PluralRule, PluralRules, plural_rule }
-import ./problem { Fault }
 import ../specs/readings { has_form }
 import ../specs/reasons
+import ./languages { Category, PluralRule, PluralRules, plural_rule }
+import ./problem { Fault }
 import ./syntax { Token, form_at }
 
 // The number that was given for each count.

@@ -3,12 +3,24 @@
 
 import ../proofs/blocks { stack_after_next }
 import ../proofs/tallies { lists_always, tally }
-import ./checks { is_content }
 import ../specs/readings { is_nested, open_blocks }
+import ../specs/validity
+import ./characters { is_visible }
 import ./syntax { Token, end_block, form_at, is_first_form }
 
 // Anything that a reader can see, or a use of the part that has this name.
 pub type Sought = content | part(Text)
+
+pub fn is_content(token: Token) -> Bool {
+  claim result == validity.shows_something(token)
+
+  match token {
+    :text(text) => text.chars.any(is_visible)
+    :tag(tag) => tag.shape is :object | :value
+    :number(_) => true
+    :plural(_) | :form(_) | :form_end(_) | :plural_end(_) => false
+  }
+}
 
 fn is_sought(token: Token, sought: Sought) -> Bool {
   match sought {

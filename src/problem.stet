@@ -1,9 +1,7 @@
 // What can be wrong with a translation, in words that can be passed on to its translator.
 
 import ./languages { Category }
-
-// What a declared name stands for, which decides how a translation has to write it.
-pub type Kind = wrapper | object | value | count
+import ./rules { Kind }
 
 // Each Text is the name of a part, unless a comment says otherwise.
 //

@@ -1,9 +1,9 @@
 // Makes each run of spacing in a reading into one space, and drops those at its ends.
 // A "chunk" is anything that's shown between two runs, such as a word, a comma or an object.
 
+import ../specs/validity
 import ./output { look_up }
 import ./syntax { Token }
-import ../specs/validity
 
 const spacing = ascii_set(" \t\r\n")
 

@@ -2,9 +2,10 @@
 
 import scan { Scanner }
 import unicode { is_default_ignorable }
+import ../specs/readings
+import ./characters { is_name, is_name_char }
 import ./languages { Category }
 import ./problem { Fault, Problem }
-import ../specs/readings
 
 // These are written <name>, </name>, <name/> and {name}.
 pub type Shape = open | close | object | value
@@ -51,19 +52,6 @@ pub fn is_first_form(tokens: [Token], at: Int) -> Bool { form_at(tokens, at).plu
 // Takes back what was saved when the plural or form that's now ending began.
 pub fn end_block<T>(edit saved: List<T>) -> T {
   saved.pop() else panic("a plural or a form starts before it ends")
-}
-
-pub fn is_name(name: Str) -> Bool {
-  name.chars.first() is some(first) and can_start_name(first) and name.chars.all(is_name_char)
-}
-
-// Any script counts, so that a tag whose name or number was translated is reported by that name.
-fn can_start_name(c: Char) -> Bool { unicode.is_letter(c) or unicode.is_digit(c) or c == '_' }
-
-// Many scripts write their vowels as marks. One at the start would belong to the sign before it.
-fn is_name_char(c: Char) -> Bool {
-  is_mark = unicode.category(c) is :nonspacing_mark | :spacing_mark
-  (can_start_name(c) or is_mark) and not is_default_ignorable(c)
 }
 
 pub fn tokenize(source: Str) -> List<Token> fails Fault {
