@@ -13,7 +13,7 @@ import ./src/output { assemble }
 import ./src/plurals { Numbers }
 import ./specs/readings
 import ./src/spacing
-import ./src/syntax { Token, tokenize }
+import ./src/tokens { Token }
 import ./specs/validity
 
 spec fn is_usable(declaration: Declaration<Int>, catalog: Map<Text, Text>, language: Str) -> Bool {

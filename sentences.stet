@@ -17,7 +17,8 @@ import ./src/plurals { Numbers, reading_for }
 import ./src/problem { Fault }
 import ./src/rules { Rule, Rules }
 import ./src/spacing { with_single_spacing }
-import ./src/syntax { Token, tokenize }
+import ./src/syntax { tokenize }
+import ./src/tokens { Token }
 
 pub type Occurs = rules.Occurs
 pub type Kind = rules.Kind

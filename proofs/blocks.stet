@@ -1,7 +1,7 @@
 // What follows from the way that plurals and their forms nest.
 
 import ../specs/readings { all_fit, fits_after, innermost, is_nested, open_blocks }
-import ../src/syntax { Token }
+import ../src/tokens { Token }
 
 pub spec fn is_between_forms(tokens: [Token], end: Int) -> Bool {
   innermost(tokens, end) >= 0 and tokens[innermost(tokens, end)] is :plural(_)

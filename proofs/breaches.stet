@@ -5,7 +5,7 @@ import ../specs/readings {
   Breach, can_be, innermost, is_breach, is_later_form, is_nested, readings_to,
 }
 import ../src/rules { Rules }
-import ../src/syntax { Token }
+import ../src/tokens { Token }
 import ./blocks { innermost_after_next, none_open_at_end }
 
 pub spec fn avoids(breach: Breach, reading: [Token], rules: Rules) -> Bool {

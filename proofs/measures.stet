@@ -4,7 +4,7 @@
 import ../specs/readings { is_later_form, is_plain, readings_to }
 import ../specs/validity { shows_something, shows_words }
 import ../src/presence { Sought }
-import ../src/syntax { Token }
+import ../src/tokens { Token }
 
 // `lack` is 1 until what's sought is met, and then 0.
 pub spec type Measure = unfilled | wordless | uses(Text) | lack(Sought)

@@ -2,7 +2,7 @@
 
 import ../specs/readings { innermost, is_nested, open_wrappers, pairs_within_forms, readings_to }
 import ../specs/validity { mismatch_is_final, open_after }
-import ../src/syntax { Token }
+import ../src/tokens { Token }
 import ./blocks { innermost_after_next, is_between_forms }
 
 proof fn outer_wrappers_stay_open(tokens: [Token], end: Int) {

@@ -7,7 +7,7 @@ import ../specs/readings {
 }
 import ../src/languages { PluralRule }
 import ../src/plurals { Numbers }
-import ../src/syntax { Token }
+import ../src/tokens { Token }
 import ./blocks {
   blocks_around_innermost, innermost_after_next, is_between_forms, none_open_at_end,
 }

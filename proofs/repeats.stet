@@ -3,7 +3,7 @@
 import ../specs/readings { can_be, innermost, is_breach, is_nested, open_blocks, readings_to }
 import ../specs/validity { may_not_repeat, repeats_as_allowed, use_count }
 import ../src/rules { Rules }
-import ../src/syntax { Token }
+import ../src/tokens { Token }
 import ./blocks {
   blocks_around_innermost, innermost_after_next, innermost_plural, is_between_forms,
 }

@@ -4,7 +4,7 @@ import ../specs/readings { all_readings, innermost, is_nested }
 import ../specs/reasons { is_missing_from_form }
 import ../specs/validity { is_blank, use_count }
 import ../src/presence { Presence, Sought, one_after_another, one_or_other }
-import ../src/syntax { Token }
+import ../src/tokens { Token }
 import ./blocks { innermost_after_next, innermost_plural, is_between_forms, none_open_at_end }
 import ./measures { is_match, is_the_worst, measured, worst }
 

@@ -6,7 +6,7 @@ import ../specs/readings {
 }
 import ../specs/validity { depth_after, may_follow, open_after }
 import ../src/rules { Rules }
-import ../src/syntax { Token }
+import ../src/tokens { Token }
 import ./breaches { avoids, none_can_be, tokens_decide }
 import ./pairing { same_wrappers_open }
 import ./repeats { no_second_use }

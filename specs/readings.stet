@@ -4,7 +4,7 @@
 import ../src/languages { Category, PluralRule }
 import ../src/plurals { Numbers }
 import ../src/rules { Rules }
-import ../src/syntax { Token }
+import ../src/tokens { Token }
 import ./validity
 
 // The index of each block that's still open after the tokens, with the innermost last.

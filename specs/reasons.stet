@@ -3,7 +3,7 @@
 import ../src/languages { PluralRule }
 import ../src/problem { Fault, Problem }
 import ../src/rules { Rules }
-import ../src/syntax { Token }
+import ../src/tokens { Token }
 import ./readings { all_readings, can_be }
 import ./validity
 

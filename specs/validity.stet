@@ -4,7 +4,7 @@
 import unicode
 import ../src/characters { is_visible }
 import ../src/rules { Kind, Rules }
-import ../src/syntax { Shape, Tag, Token }
+import ../src/tokens { Shape, Tag, Token }
 
 pub spec fn is_written_as(kind: Kind, shape: Shape) -> Bool {
   match kind {

@@ -16,7 +16,7 @@ import ./plurals { check_forms }
 import ./presence { always_used, presence_of }
 import ./problem { Fault }
 import ./rules { Kind, Rules, rule_for }
-import ./syntax { Shape, Tag, Token, end_block, form_at, is_first_form }
+import ./tokens { Shape, Tag, Token, end_block, form_at, is_first_form }
 
 table suits(shape: Shape, kind: Kind) -> Bool {
   :open or :close | :wrapper         => true

@@ -1,7 +1,7 @@
 // Builds the caller's output from tokens that have passed their checks.
 
 import ../specs/validity
-import ./syntax { Token }
+import ./tokens { Token }
 
 // This keeps its own stack, so that a translation can't overflow the program's by nesting deeply.
 pub fn assemble<Element: Owned, Output: Owned, E>(

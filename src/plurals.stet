@@ -6,7 +6,7 @@ import ../specs/readings { has_form }
 import ../specs/reasons
 import ./languages { Category, PluralRule, PluralRules, plural_rule }
 import ./problem { Fault }
-import ./syntax { Token, form_at }
+import ./tokens { Token, form_at }
 
 // The number that was given for each count.
 pub type Numbers = Map<Text, Int>

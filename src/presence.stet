@@ -6,7 +6,7 @@ import ../proofs/tallies { lists_always, tally }
 import ../specs/readings { is_nested, open_blocks }
 import ../specs/validity
 import ./characters { is_visible }
-import ./syntax { Token, end_block, form_at, is_first_form }
+import ./tokens { Token, end_block, form_at, is_first_form }
 
 // Anything that a reader can see, or a use of the part that has this name.
 pub type Sought = content | part(Text)

@@ -3,7 +3,7 @@
 
 import ../specs/validity
 import ./output { look_up }
-import ./syntax { Token }
+import ./tokens { Token }
 
 const spacing = ascii_set(" \t\r\n")
 
