@@ -12,9 +12,12 @@ import ./pairing { same_wrappers_open }
 import ./repeats { no_second_use }
 import ./tallies { tally, tally_of_content, tally_of_part }
 
-pub spec fn passes_content(tokens: [Token], rules: Rules) -> Bool {
+pub spec fn passes_not_blank(tokens: [Token]) -> Bool {
   tally(:content, tokens, tokens.size) is :always
-    and none_can_be(:empty, tokens, tokens.size, rules)
+}
+
+pub spec fn passes_wrappers_filled(tokens: [Token], rules: Rules) -> Bool {
+  none_can_be(:empty, tokens, tokens.size, rules)
     and none_can_be(:wordless, tokens, tokens.size, rules)
 }
 
@@ -120,7 +123,8 @@ pub proof fn checks_decide(tokens: [Token], rules: Rules) {
     and validity.has_only_declared(tokens, rules)
     and pairs_within_forms(tokens)
   claim all_keep_rules(tokens, rules)
-    == (passes_content(tokens, rules)
+    == (passes_not_blank(tokens)
+      and passes_wrappers_filled(tokens, rules)
       and none_can_be(:repeated, tokens, tokens.size, rules)
       and passes_required(tokens, rules)
       and validity.nests_as_allowed(tokens, rules))

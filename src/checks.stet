@@ -2,21 +2,19 @@
 
 import ../proofs/blocks { stack_after_next }
 import ../proofs/breaches { none_can_be }
-import ../proofs/content { worst_counts_decide }
-import ../proofs/measures { worst }
 import ../proofs/repeats
 import ../proofs/tallies
 import ../proofs/usable
 import ../specs/readings { is_nested, open_blocks }
 import ../specs/reasons
 import ../specs/validity
-import ./characters { is_word_char }
+import ./content { check_not_blank, check_wrappers_filled }
 import ./languages { PluralRule, PluralRules }
 import ./plurals { check_forms }
 import ./presence { always_used, presence_of }
 import ./problem { Fault }
 import ./rules { Kind, Rules, rule_for }
-import ./tokens { Shape, Tag, Token, end_block, form_at, is_first_form }
+import ./tokens { Shape, Tag, Token, end_block, form_at }
 
 table suits(shape: Shape, kind: Kind) -> Bool {
   :open or :close | :wrapper         => true
@@ -46,7 +44,8 @@ pub fn check_tokens(tokens: [Token], rules: Rules, language: Str, own: PluralRul
   plural_rule = check_forms(tokens, language, own)
   check_pairs(tokens)
   proof usable.checks_decide(tokens, rules)
-  check_content(tokens, rules)
+  check_not_blank(tokens)
+  check_wrappers_filled(tokens, rules)
   check_repeats(tokens, rules)
   check_required(tokens, rules)
   check_nesting(tokens, rules)
@@ -111,74 +110,6 @@ fn check_pairs(tokens: [Token]) fails Fault {
   }
 
   if open.pop() is some(innermost) { fail innermost.fault(:open_at_end(innermost.name)) }
-}
-
-// A link with nothing to click is no better than a missing one.
-fn check_content(tokens: [Token], rules: Rules) fails Fault {
-  proved require is_nested(tokens) and readings.pairs_within_forms(tokens)
-  claim succeeds == usable.passes_content(tokens, rules)
-  claim if fails fault { reasons.is_true(fault, tokens, rules) }
-
-  proof tallies.tally_of_content(tokens)
-  match presence_of(:content, tokens) {
-    :absent => fail Fault { problem: :blank }
-    :sometimes(_) => fail Fault { problem: :sometimes_blank }
-    :always => {}
-  }
-
-  // This many of the innermost open wrappers have had no content yet, and this many no words, each
-  // on the reading where it's the most. `saved` has both for the start of each open plural and
-  // form.
-  var unfilled = 0, wordless = 0, saved = List<(Int, Int)>()
-  for at, token in tokens {
-    invariant unfilled == worst(:unfilled, tokens, at) and wordless == worst(:wordless, tokens, at)
-    invariant saved.size == open_blocks(tokens[..at]).size
-    invariant every depth, start in open_blocks(tokens[..at]) {
-      saved[depth].0 == worst(:unfilled, tokens, start)
-        and saved[depth].1 == worst(:wordless, tokens, start)
-    }
-
-    invariant none_can_be(:empty, tokens, at, rules) and none_can_be(:wordless, tokens, at, rules)
-
-    proof stack_after_next(tokens, at)
-    proof worst_counts_decide(tokens, at, rules)
-    if token is :plural(_) | :form(_) { saved.push((unfilled, wordless)) }
-    if token is :plural_end(_) { _ = end_block(edit saved) }
-
-    // A form follows what came before its plural, and not the form before it.
-    if token is :form(_) { (unfilled, wordless) = saved[saved.size - 2] }
-    if token is :form_end(start) {
-      (earlier_unfilled, earlier_wordless) = end_block(edit saved)
-      if not is_first_form(tokens, start) {
-        unfilled = max(unfilled, earlier_unfilled)
-        wordless = max(wordless, earlier_wordless)
-      }
-    }
-
-    if presence.is_content(token) { unfilled = 0 }
-    if wordless > 0 and has_words(token) { wordless = 0 }
-    :tag(tag) = token else continue
-    if tag.shape is :open {
-      unfilled += 1
-      wordless += 1
-    }
-
-    if tag.shape is :close and unfilled > 0 {
-      if rule_for(rules, tag.name).occurs.is_required { fail tag.fault(:empty(tag.name)) }
-      unfilled -= 1
-    }
-
-    if tag.shape is :close and wordless > 0 {
-      if rule_for(rules, tag.name).needs_words { fail tag.fault(:wordless(tag.name)) }
-      wordless -= 1
-    }
-  }
-}
-
-fn has_words(token: Token) -> Bool {
-  claim result == validity.shows_words(token)
-
-  token is :text(text) and text.chars.any(is_word_char)
 }
 
 fn check_repeats(tokens: [Token], rules: Rules) fails Fault {
