@@ -5,12 +5,11 @@ part proofs/rendering, proofs/spaced, proofs/words
 
 import ./proofs/picking
 import ./sentences {
-  Count, Declaration, NoUsableTranslation, PluralRule, Rejection, Sentence, are_good_arguments,
-  arguments, is_true_of_arguments, shows_a_good_reading,
+  Count, Declaration, NoUsableTranslation, PluralRule, Rejection, Sentence, shows_a_good_reading,
 }
+import ./src/arguments { Arguments, Numbers, has_no_mistake, is_mistake_in }
 import ./src/rules { Rules }
 import ./src/output { assemble }
-import ./src/plurals { Numbers }
 import ./specs/readings
 import ./src/spacing
 import ./src/tokens { Token }
@@ -79,18 +78,18 @@ pub fn elements_built(sentence: Sentence<Int>, values: [(Str, Str)], counts: [Co
   spec rules = sentence.declaration.rules.value
 
   // Only the names that are given, or a negative count, can make it fail, and never the language.
-  claim succeeds == are_good_arguments(values, counts, rules)
-  claim if fails error { is_true_of_arguments(error, values, counts, rules) }
+  claim succeeds == has_no_mistake(values, counts, rules)
+  claim if fails error { is_mistake_in(error, values, counts, rules) }
 
   // Whatever the values are, each wrapper and object that's shown is built once, from the element
   // that was declared for its name, and nothing else is built.
   claim if succeeds {
-    result == sentence.shown(arguments(values, counts, rules).numbers)
+    result == sentence.shown(Arguments(values, counts, rules).numbers)
       .filter_map(token => element_for(token, sentence.declaration))
   }
 
   claim if succeeds {
-    result.size == sentence.shown(arguments(values, counts, rules).numbers)
+    result.size == sentence.shown(Arguments(values, counts, rules).numbers)
       .count(token => token is :tag(tag) and tag.shape is :close | :object)
   }
 
@@ -105,7 +104,7 @@ pub fn elements_built(sentence: Sentence<Int>, values: [(Str, Str)], counts: [Co
     counts,
   )
 
-  spec given = arguments(values, counts, rules)
+  spec given = Arguments(values, counts, rules)
   spec changed = sentence.changed_tokens(given)
 
   prove if changed is some(tokens) {
@@ -170,12 +169,12 @@ pub proof fn renders_as_written(sentence: Sentence<Int>, values: [(Str, Str)], c
   claim if sentence.render<Marks, Failure>(
     values, text_marks, element_marks, counts,
   ) returns pieces {
-    arguments(values, counts, rules) returns given
+    Arguments(values, counts, rules) returns given
       and joined(pieces)
         == sentence.shown(given.numbers).flat_map(token => marks_for(token, elements, given.texts))
   }
 
-  if arguments(values, counts, rules) returns given {
+  if Arguments(values, counts, rules) returns given {
     assembles_as_written(sentence.shown(given.numbers), elements, given.texts)
   }
 }
@@ -209,12 +208,12 @@ pub proof fn changes_only_spacing(sentence: Sentence<Int>, values: [(Str, Str)],
   claim if sentence.render<Marks, Failure>(
     values, text_marks, element_marks, counts,
   ) returns pieces {
-    arguments(values, counts, rules) returns given
+    Arguments(values, counts, rules) returns given
       and is_respaced(joined(pieces), sentence.shown(given.numbers), elements, given.texts)
   }
 
   if sentence.render<Marks, Failure>(values, text_marks, element_marks, counts) returns _
-      and arguments(values, counts, rules) returns given {
+      and Arguments(values, counts, rules) returns given {
     if sentence.changed_tokens(given) returns changed {
       assembles_as_written(changed else sentence.tokens, elements, given.texts)
       only_spacing_is_left_out(changed else sentence.tokens, elements, given.texts)

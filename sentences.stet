@@ -9,11 +9,12 @@ import ./proofs/usable
 import ./specs/readings
 import ./specs/reasons
 import ./specs/validity
+import ./src/arguments { Arguments, Numbers }
 import ./src/characters { is_name }
 import ./src/checks { check_tokens }
 import ./src/languages { PluralRules }
 import ./src/output { assemble }
-import ./src/plurals { Numbers, reading_for }
+import ./src/plurals { reading_for }
 import ./src/problem { Fault }
 import ./src/rules { Rule, Rules }
 import ./src/spacing { with_single_spacing }
@@ -25,6 +26,8 @@ pub type Kind = rules.Kind
 pub type Problem = problem.Problem
 pub type Category = languages.Category
 pub type PluralRule = languages.PluralRule
+pub type Count = arguments.Count
+pub type ValueError = arguments.ValueError
 
 // Something that a translation can place by its name. Element is any type of yours, usually a
 // variant with a case for each link, style and widget.
@@ -326,23 +329,6 @@ pub fn Declaration.choose<Element: Owned, E>(
   fail NoUsableTranslation { languages, rejections }
 }
 
-// The number for a declared count. It's shown as `text`, such as "1,200", or else as its digits.
-pub data Count { name: Str, number: Int, text: Str? = none }
-
-// A programmer's mistake in the values or counts for a sentence. It's the same in every language,
-// so trying one language finds it.
-pub type ValueError = not_given(Text) | given_twice(Text) | negative(Text)
-
-pub ValueError is Shown {
-  fn text(self) -> Text {
-    match self {
-      :not_given(name) => "no value was given for '{name}'"
-      :given_twice(name) => "two values were given for '{name}'"
-      :negative(name) => "a negative number was given for '{name}'"
-    }
-  }
-}
-
 // Builds the sentence, and returns its outermost pieces in reading order.
 //
 // - `values` has a name and a text for each declared value, even an optional one.
@@ -356,7 +342,7 @@ pub fn Sentence.render<Element: Owned, Output: Owned, E>(
   element: fn(Element, take List<Output>) -> Output fails E,
   counts: [Count] = [],
 ) -> List<Output> fails ValueError | E {
-  given = arguments(values, counts, @declaration.rules.value)
+  given = Arguments(values, counts, @declaration.rules.value)
   changed = @changed_tokens(given)
   tokens = if changed is some(reading) { reading[..] } else { @tokens[..] }
   assemble(tokens, @declaration.elements.value, given.texts, text, element)
@@ -411,139 +397,4 @@ internal proof fn shows_a_good_reading<Element: Owned>(
   usable.readings_add_nothing(
     sentence.tokens, sentence.tokens.size, sentence.declaration.rules.value,
   )
-}
-
-// The text of each value and count, and the number of each count.
-internal data Arguments { texts: Map<Text, Text>, numbers: Numbers }
-
-internal spec fn Arguments.covers(self, rules: Rules) -> Bool {
-  every name, rule in rules {
-    (rule.kind is not :value | :count or @texts.has(name))
-      and (rule.kind is not :count or @numbers.has(name))
-  }
-}
-
-internal spec fn are_good_arguments(values: [(Str, Str)], counts: [Count], rules: Rules) -> Bool {
-  gives_each_once(values, rules) and has_new_names(counts, values) and every name, rule in rules {
-    if rule.kind is :count {
-      any given in counts { given.name == name and given.number >= 0 }
-    }
-  }
-}
-
-internal spec fn is_true_of_arguments(
-  error: ValueError,
-  values: [(Str, Str)],
-  counts: [Count],
-  rules: Rules,
-) -> Bool {
-  is_true_of_values(error, values, rules) or match error {
-    :not_given(name) => rules.get(name)?.kind is some(:count) and not has_count(counts, name)
-    :given_twice(name) => any at, given in counts {
-      given.name == name and (gives(values, name) or has_count(counts[..at], name))
-    }
-    :negative(name) => rules.get(name)?.kind is some(:count)
-      and any given in counts { given.name == name and given.number < 0 }
-  }
-}
-
-spec fn has_new_names(counts: [Count], values: [(Str, Str)]) -> Bool {
-  every at, given in counts {
-    not gives(values, given.name) and every earlier in 0..at { counts[earlier].name != given.name }
-  }
-}
-
-spec fn has_count(counts: [Count], name: Str) -> Bool {
-  any given in counts { given.name == name }
-}
-
-spec fn Count.is_in(self, texts: Map<Text, Text>, numbers: Numbers) -> Bool {
-  numbers.get(@name) == @number
-    and texts.get(@name) is some(kept)
-    and kept.bytes == if @text is some(text) { text.bytes } else { signed_decimal(@number) }
-}
-
-internal fn arguments(values: [(Str, Str)], counts: [Count], rules: Rules) -> Arguments
-    fails ValueError {
-  claim succeeds == are_good_arguments(values, counts, rules)
-  claim if fails error { is_true_of_arguments(error, values, counts, rules) }
-  claim if succeeds { result.covers(rules) }
-  claim if succeeds {
-    every pair in values { result.texts.get(pair.0) == pair.1 }
-  }
-
-  claim if succeeds {
-    every given in counts { given.is_in(result.texts, result.numbers) }
-  }
-
-  var texts = values_by_name(values, rules), numbers = Map<Text, Int>()
-  for at, Count { name, number, text } in counts {
-    invariant has_new_names(counts[..at], values)
-    invariant every other: Text { numbers.has(other) == has_count(counts[..at], other) }
-    invariant every other: Text {
-      texts.has(other) == (gives(values, other) or numbers.has(other))
-    }
-
-    invariant every pair in values { texts.get(pair.0) == pair.1 }
-    invariant every given in counts[..at] { given.is_in(texts, numbers) }
-
-    if texts.has(name) { fail :given_twice(name) }
-    texts[name] = text else "{number}"
-    numbers[name] = number
-  }
-
-  for name, rule in rules {
-    if rule.kind is not :count { continue }
-    number = numbers.get(name) else fail :not_given(name)
-    if number < 0 { fail :negative(name) }
-  }
-
-  Arguments { texts, numbers }
-}
-
-spec fn gives_each_once(values: [(Str, Str)], rules: Rules) -> Bool {
-  has_no_repeats(values) and every name, rule in rules {
-    if rule.kind is :value { gives(values, name) }
-  }
-}
-
-spec fn is_true_of_values(error: ValueError, values: [(Str, Str)], rules: Rules) -> Bool {
-  match error {
-    :not_given(name) => rules.get(name)?.kind is some(:value) and not gives(values, name)
-    :given_twice(name) => any at, pair in values { pair.0 == name and gives(values[..at], name) }
-    :negative(_) => false
-  }
-}
-
-spec fn has_no_repeats(values: [(Str, Str)]) -> Bool {
-  every at, pair in values {
-    every earlier in 0..at { values[earlier].0 != pair.0 }
-  }
-}
-
-spec fn gives(values: [(Str, Str)], name: Str) -> Bool {
-  any pair in values { pair.0 == name }
-}
-
-fn values_by_name(values: [(Str, Str)], rules: Rules) -> Map<Text, Text> fails ValueError {
-  claim succeeds == gives_each_once(values, rules)
-  claim if fails error { is_true_of_values(error, values, rules) }
-  claim if succeeds {
-    every pair in values { result.get(pair.0) == pair.1 }
-  }
-
-  var by_name = Map<Text, Text>()
-  for at, (name, text) in values {
-    invariant has_no_repeats(values[..at])
-    invariant every other: Text { by_name.has(other) == gives(values[..at], other) }
-
-    if by_name.has(name) { fail :given_twice(name) }
-    by_name[name] = text
-  }
-
-  for name, rule in rules {
-    if rule.kind is :value and not by_name.has(name) { fail :not_given(name) }
-  }
-
-  by_name
 }

@@ -5,8 +5,8 @@ import ../specs/readings {
   all_readings, has_distinct_labels, has_needed_forms, has_plural, innermost, is_hidden, is_nested,
   is_wrong_form, readings_to, shown,
 }
+import ../src/arguments { Numbers }
 import ../src/languages { PluralRule }
-import ../src/plurals { Numbers }
 import ../src/tokens { Token }
 import ./blocks {
   blocks_around_innermost, innermost_after_next, is_between_forms, none_open_at_end,

@@ -1,8 +1,8 @@
 // Defines the readings of a translation that has plurals. Like validity.stet, it's never run.
 // A "block" is a plural or a form, and `end` is always a number of tokens from the start.
 
+import ../src/arguments { Numbers }
 import ../src/languages { Category, PluralRule }
-import ../src/plurals { Numbers }
 import ../src/rules { Rules }
 import ../src/tokens { Token }
 import ./validity

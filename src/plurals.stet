@@ -4,12 +4,10 @@ import ../proofs/blocks { innermost_after_next }
 import ../proofs/picking { can_pick, walk_is_right, walked }
 import ../specs/readings { has_form }
 import ../specs/reasons
+import ./arguments { Numbers }
 import ./languages { Category, PluralRule, PluralRules, plural_rule }
 import ./problem { Fault }
 import ./tokens { Token, form_at }
-
-// The number that was given for each count.
-pub type Numbers = Map<Text, Int>
 
 // Each form's label, with the index of its plural's token.
 type Labels = Set<(Size, Text)>
