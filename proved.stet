@@ -105,18 +105,18 @@ pub fn elements_built(sentence: Sentence<Int>, values: [(Str, Str)], counts: [Co
   )
 
   spec given = Arguments(values, counts, rules)
-  spec changed = sentence.changed_tokens(given)
+  spec reading = sentence.reading_unless_as_written(given)
 
-  prove if changed is some(tokens) {
+  prove if reading is some(tokens) {
     built == tokens.filter_map(token => element_for(token, sentence.declaration))
   }
 
-  prove if changed is none {
+  prove if reading is none {
     built == sentence.tokens.filter_map(token => element_for(token, sentence.declaration))
   }
 
   proof text_builds_nothing(sentence.shown(given.numbers), sentence.declaration)
-  proof text_builds_nothing(changed else sentence.tokens, sentence.declaration)
+  proof text_builds_nothing(reading else sentence.tokens, sentence.declaration)
   proof shows_a_good_reading(sentence, given.numbers)
   proof each_tag_has_an_element(sentence.shown(given.numbers), sentence.declaration)
   built
@@ -214,9 +214,9 @@ pub proof fn changes_only_spacing(sentence: Sentence<Int>, values: [(Str, Str)],
 
   if sentence.render<Marks, Failure>(values, text_marks, element_marks, counts) returns _
       and Arguments(values, counts, rules) returns given {
-    if sentence.changed_tokens(given) returns changed {
-      assembles_as_written(changed else sentence.tokens, elements, given.texts)
-      only_spacing_is_left_out(changed else sentence.tokens, elements, given.texts)
+    if sentence.reading_unless_as_written(given) returns reading {
+      assembles_as_written(reading else sentence.tokens, elements, given.texts)
+      only_spacing_is_left_out(reading else sentence.tokens, elements, given.texts)
     }
   }
 }

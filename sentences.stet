@@ -3,6 +3,8 @@
 
 pub module
 
+part specs/calls, proofs/shown
+
 import scan
 import ./proofs/picking
 import ./proofs/usable
@@ -15,7 +17,7 @@ import ./src/checks { check_tokens }
 import ./src/languages { PluralRules }
 import ./src/output { assemble }
 import ./src/plurals { reading_for }
-import ./src/problem { Fault }
+import ./src/problem
 import ./src/rules { Rule, Rules }
 import ./src/spacing { with_single_spacing }
 import ./src/syntax { tokenize }
@@ -33,10 +35,6 @@ pub type ValueError = arguments.ValueError
 // variant with a case for each link, style and widget.
 pub type Part<Element: Owned> { name: Text, rule: Rule, element: Element? }
   claim (@element is none) == (@rule.kind is :value | :count)
-
-spec fn Part.declares(self, name: Str, kind: Kind, occurs: Occurs) -> Bool {
-  @name == name and @rule.kind == kind and @rule.occurs == occurs
-}
 
 // Declares something that goes around words, such as a link. It's written <name>words</name>.
 // Text and values can always go inside it, but a wrapper or an object only if `may_hold` names it.
@@ -103,39 +101,6 @@ pub DeclarationError is Shown {
       :declared_twice(name) => "'{name}' is declared twice"
       :holds_undeclared(name) => "a wrapper may hold '{name}', which isn't declared"
     }
-  }
-}
-
-spec fn is_well_formed<Element: Owned>(parts: [Part<Element>]) -> Bool {
-  has_good_names(parts) and every part in parts {
-    every inner in part.rule.may_hold { has_part(parts, inner) }
-  }
-}
-
-spec fn has_good_names<Element: Owned>(parts: [Part<Element>]) -> Bool {
-  every at, part in parts {
-    is_name(part.name) and every earlier in 0..at { parts[earlier].name != part.name }
-  }
-}
-
-spec fn has_part<Element: Owned>(parts: [Part<Element>], name: Str) -> Bool {
-  any part in parts { part.name == name }
-}
-
-spec fn is_true_of_parts<Element: Owned>(error: DeclarationError, parts: [Part<Element>]) -> Bool {
-  match error {
-    :invalid_name(name) => has_part(parts, name) and not is_name(name)
-    :declared_twice(name) => any at, part in parts {
-      part.name == name and has_part(parts[..at], name)
-    }
-    :holds_undeclared(name) => not has_part(parts, name)
-      and any part in parts { part.rule.may_hold.has(name) }
-  }
-}
-
-spec fn has_own_elements<Element: Owned>(rules: Rules, elements: Map<Text, Element>) -> Bool {
-  every name: Text {
-    elements.has(name) == (rules.get(name) is some(rule) and rule.kind is :wrapper | :object)
   }
 }
 
@@ -251,49 +216,19 @@ pub fn Declaration.check(self, language: Str, source: Str) -> Sentence<Element> 
 
   // The reason for a rejection is true, and so is its position.
   claim if tokenize(source) returns found and fails rejection {
-    is_true_of(rejection, source, found, @rules.value, known)
+    is_true_rejection(rejection, source, found, @rules.value, known)
   }
 
   claim if fails rejection { rejection.language == language }
 
-  (tokens, plural_rule) = checked_tokens(
-    source, @rules.value, language, @plural_rules.value,
-  ) catch fault {
+  {
+    tokens = tokenize(source)
+    plural_rule = check_tokens(tokens, @rules.value, language, @plural_rules.value)
+    Sentence { language, declaration: self, tokens, plural_rule }
+  } catch fault {
     position = fault.offset.map(offset => scan.position(source, offset))
     fail Rejection { language, problem: fault.problem, position }
   }
-
-  Sentence { language, declaration: self, tokens, plural_rule }
-}
-
-spec fn is_true_of(
-  rejection: Rejection,
-  source: Str,
-  tokens: [Token],
-  rules: Rules,
-  plural_rule: PluralRule?,
-) -> Bool {
-  position =
-    rejection.position else return reasons.is_true_of_whole(rejection.problem, tokens, rules)
-  any at in 0..tokens.size {
-    reasons.offset_of(tokens[at]) is some(offset)
-      and scan.position(source, offset) == position
-      and (reasons.is_true_at(rejection.problem, tokens, at, rules)
-        or reasons.is_true_of_plural(
-          rejection.problem, tokens, at, rejection.language, plural_rule,
-        ))
-  }
-}
-
-fn checked_tokens(
-  source: Str,
-  rules: Rules,
-  language: Str,
-  own: PluralRules,
-) -> (List<Token>, PluralRule?) fails Fault {
-  tokens = tokenize(source)
-  plural_rule = check_tokens(tokens, rules, language, own)
-  (tokens, plural_rule)
 }
 
 // None of the languages had a usable translation. Those that had none at all have no rejection.
@@ -343,14 +278,15 @@ pub fn Sentence.render<Element: Owned, Output: Owned, E>(
   counts: [Count] = [],
 ) -> List<Output> fails ValueError | E {
   given = Arguments(values, counts, @declaration.rules.value)
-  changed = @changed_tokens(given)
-  tokens = if changed is some(reading) { reading[..] } else { @tokens[..] }
+  reading = @reading_unless_as_written(given)
+  tokens = if reading is some(rewritten) { rewritten[..] } else { @tokens[..] }
   assemble(tokens, @declaration.elements.value, given.texts, text, element)
 }
 
-// Picks each plural's form, and then applies any single spacing. This is none if there's neither,
-// so that an ordinary sentence isn't copied.
-internal fn Sentence.changed_tokens(self, given: Arguments) -> List<Token>? {
+// Returns the reading to render, with the right form of each plural and any single spacing. If
+// there's neither, it returns none, so that an ordinary sentence is rendered as written and isn't
+// copied.
+internal fn Sentence.reading_unless_as_written(self, given: Arguments) -> List<Token>? {
   spec rules = @declaration.rules.value
   spec shown = @shown(given.numbers)
 
@@ -371,30 +307,4 @@ internal fn Sentence.changed_tokens(self, given: Arguments) -> List<Token>? {
   picked = @plural_rule.map(rule => reading_for(@tokens, rule, given.numbers))
   if not @declaration.single_spaced { return picked }
   with_single_spacing(picked else @tokens, given.texts)
-}
-
-// What's left of the translation once each plural is replaced by the right form for its number.
-internal spec fn Sentence.shown(self, numbers: Numbers) -> [Token] {
-  rule = @plural_rule else return @tokens
-  readings.shown(@tokens, @tokens.size, rule, numbers)
-}
-
-// Whatever the numbers are, what's shown keeps every rule, as a translation with no plurals has to.
-internal proof fn shows_a_good_reading<Element: Owned>(
-  sentence: Sentence<Element>,
-  numbers: Numbers,
-) {
-  claim validity.keeps_rules(sentence.shown(numbers), sentence.declaration.rules.value)
-  claim every token in sentence.shown(numbers) { readings.is_plain(token) }
-
-  match sentence.plural_rule {
-    some(rule) => picking.walk_is_right(sentence.tokens, rule, numbers)
-    none => picking.only_reading_without_plurals(sentence.tokens, sentence.tokens.size)
-  }
-
-  // The check covered every reading, and this is one of them.
-  prove readings.all_readings(sentence.tokens).has(sentence.shown(numbers))
-  usable.readings_add_nothing(
-    sentence.tokens, sentence.tokens.size, sentence.declaration.rules.value,
-  )
 }
