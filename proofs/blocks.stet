@@ -44,11 +44,6 @@ pub proof fn innermost_after_next(tokens: [Token], at: Int) {
   if before >= 0 { each_fits(tokens, before) }
 }
 
-pub proof fn none_open_at_end(tokens: [Token]) {
-  require is_nested(tokens)
-  claim innermost(tokens, tokens.size) == -1
-}
-
 proof fn each_fits(tokens: [Token], at: Int) {
   require all_fit(tokens) and 0 <= at < tokens.size
   claim fits_after(tokens[..at], tokens[at])

@@ -6,7 +6,7 @@ import ../specs/readings {
 }
 import ../src/rules { Rules }
 import ../src/tokens { Token }
-import ./blocks { innermost_after_next, none_open_at_end }
+import ./blocks { innermost_after_next }
 
 pub spec fn avoids(breach: Breach, reading: [Token], rules: Rules) -> Bool {
   opaque
@@ -20,11 +20,6 @@ pub spec fn all_avoid(breach: Breach, tokens: [Token], end: Int, rules: Rules) -
 
 pub spec fn none_can_be(breach: Breach, tokens: [Token], end: Int, rules: Rules) -> Bool {
   every at in 0..end { not can_be(breach, tokens, at, rules) }
-}
-
-pub proof fn avoids_with_next(breach: Breach, before: [Token], token: Token, rules: Rules) {
-  claim avoids(breach, before + [token], rules)
-    == (avoids(breach, before, rules) and not is_breach(breach, before, token, rules))
 }
 
 proof fn all_avoid_with_next(breach: Breach, tokens: [Token], at: Int, rules: Rules) {

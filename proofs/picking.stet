@@ -8,9 +8,7 @@ import ../specs/readings {
 import ../src/arguments { Numbers }
 import ../src/languages { PluralRule }
 import ../src/tokens { Token }
-import ./blocks {
-  blocks_around_innermost, innermost_after_next, is_between_forms, none_open_at_end,
-}
+import ./blocks { blocks_around_innermost, innermost_after_next, is_between_forms }
 
 pub spec fn walked(tokens: [Token], end: Int, rule: PluralRule, numbers: Numbers) -> [Token] {
   decreases end

@@ -7,7 +7,7 @@ import ../src/tokens { Token }
 import ./blocks {
   blocks_around_innermost, innermost_after_next, innermost_plural, is_between_forms,
 }
-import ./breaches { avoids, avoids_with_next, no_reading_breaks, none_can_be }
+import ./breaches { avoids, no_reading_breaks, none_can_be }
 import ./measures { is_the_worst, is_use, measured, worst }
 
 // The index of the last use of a part before `end`, or -1 if there is none.

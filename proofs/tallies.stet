@@ -5,7 +5,7 @@ import ../specs/reasons { is_missing_from_form }
 import ../specs/validity { is_blank, use_count }
 import ../src/presence { Presence, Sought, one_after_another, one_or_other }
 import ../src/tokens { Token }
-import ./blocks { innermost_after_next, innermost_plural, is_between_forms, none_open_at_end }
+import ./blocks { innermost_after_next, innermost_plural, is_between_forms }
 import ./measures { is_match, is_the_worst, measured, worst }
 
 // The presence of what's sought in the innermost open block so far.

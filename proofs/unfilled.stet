@@ -4,7 +4,7 @@ import ../specs/readings { can_be, is_breach, is_nested, pairs_within_forms, rea
 import ../specs/validity
 import ../src/rules { Rules }
 import ../src/tokens { Token }
-import ./breaches { avoids, avoids_with_next, no_reading_breaks, none_can_be }
+import ./breaches { avoids, no_reading_breaks, none_can_be }
 import ./measures { is_the_worst, measured, worst }
 import ./pairing { same_wrappers_open }
 
