@@ -12,7 +12,6 @@ proof fn assembles_as_written(tokens: [Token], elements: Map<Text, Int>, values:
 
   if assemble<Int, Marks, Failure>(tokens, elements, values, text_marks, element_marks) returns _ {
     stack_has_everything(tokens, elements, values, tokens.size)
-    stack_has_a_level_per_wrapper(tokens, elements, values, tokens.size)
   }
 }
 
@@ -22,41 +21,21 @@ proof fn stack_has_everything(
   values: Map<Text, Text>,
   done: Int,
 ) {
+  spec run =
+    assemble<Int, Marks, Failure>.given(tokens, elements, values, text_marks, element_marks)
+
   require 0 <= done <= tokens.size
-  require assemble<Int, Marks, Failure>.given(tokens, elements, values, text_marks, element_marks)
-    .reaches(done)
-  claim assemble<Int, Marks, Failure>.given(tokens, elements, values, text_marks, element_marks)
-        .after(done).outer
-        .flat_map(level => joined(level) + [Mark.start])
-      + joined(
-        assemble<Int, Marks, Failure>.given(tokens, elements, values, text_marks, element_marks)
-          .after(done).siblings
-      )
-      + as_text(
-        assemble<Int, Marks, Failure>.given(tokens, elements, values, text_marks, element_marks)
-          .after(done).pending.bytes
-      )
+  require run.reaches(done)
+
+  claim run.after(done).outer.flat_map(level => joined(level) + [Mark.start])
+      + joined(run.after(done).siblings)
+      + as_text(run.after(done).pending.bytes)
     == tokens[..done].flat_map(token => marks_for(token, elements, values))
 
-  if done > 0 { stack_has_everything(tokens, elements, values, done - 1) }
-}
-
-proof fn stack_has_a_level_per_wrapper(
-  tokens: [Token],
-  elements: Map<Text, Int>,
-  values: Map<Text, Text>,
-  done: Int,
-) {
-  require 0 <= done <= tokens.size
-  require assemble<Int, Marks, Failure>.given(tokens, elements, values, text_marks, element_marks)
-    .reaches(done)
+  // It has a level for each open wrapper, and so has none at the end.
   claim if validity.open_after(tokens[..done]) is some(open) {
-    assemble<Int, Marks, Failure>.given(tokens, elements, values, text_marks, element_marks)
-        .after(done).outer.size
-      == open.size
+    run.after(done).outer.size == open.size
   }
 
-  if done > 0 {
-    stack_has_a_level_per_wrapper(tokens, elements, values, done - 1)
-  }
+  if done > 0 { stack_has_everything(tokens, elements, values, done - 1) }
 }
