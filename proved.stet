@@ -1,33 +1,29 @@
-// The prover checks a function that takes closures only for the closures that it's given, so this
-// file gives it some. The package's users can't import it.
+// What a user can rely on from `choose` and `render`:
+// - A reader gets their first usable language, and each rejection on the way is reported.
+// - Just the declared elements are built, and only a mistake in the values or counts stops that.
+// - The output is the translation as it was written, apart from any single spacing.
+// - No value or number takes away a required link, or the words that a wrapper needs.
+// - A sentence with no count has no plurals, and is judged and shown whole.
+//
+// The promises of `Declaration.new` and `check` are claims on those calls, in sentences.stet. These
+// are here because the prover checks a function that takes closures only for the closures that it's
+// given, so this file gives it some. The package's users can't import it.
 
-part proofs/rendering, proofs/spaced, proofs/words
+part specs/marks, proofs/rendering, proofs/spaced, proofs/words
 
 import ./proofs/picking
 import ./sentences {
   Count, Declaration, NoUsableTranslation, PluralRule, Rejection, Sentence, shows_a_good_reading,
 }
-import ./src/arguments { Arguments, Numbers, has_no_mistake, is_mistake_in }
-import ./src/rules { Rules }
-import ./src/output { assemble }
 import ./specs/readings
+import ./specs/validity
+import ./src/arguments { Arguments, Numbers, has_no_mistake, is_mistake_in }
+import ./src/output { assemble }
+import ./src/rules { Rules }
 import ./src/spacing
 import ./src/tokens { Token }
-import ./specs/validity
 
-spec fn is_usable(declaration: Declaration<Int>, catalog: Map<Text, Text>, language: Str) -> Bool {
-  catalog.get(language) is some(source) and declaration.check(language, source) succeeds
-}
-
-spec fn rejection_of(
-  declaration: Declaration<Int>,
-  catalog: Map<Text, Text>,
-  language: Str,
-) -> Rejection? {
-  source = try catalog.get(language)
-  if declaration.check(language, source) fails rejection { rejection } else { none }
-}
-
+// What `choose` returns and reports, with a Map for the catalog and a List for the reports.
 pub fn choose_from_catalog(
   declaration: Declaration<Int>,
   languages: [Text],
@@ -38,7 +34,8 @@ pub fn choose_from_catalog(
   claim never panics
 
   // A reader gets the first of their languages that's usable, and nothing only if none is.
-  spec first = languages.find_where(language => is_usable(declaration, catalog, language))
+  spec first =
+    languages.find_where(language => has_accepted_translation(declaration, catalog, language))
 
   claim succeeds == (first is not none)
   claim if succeeds and first is some(at) { result.language == languages[at] }
@@ -65,12 +62,24 @@ pub fn choose_from_catalog(
   )
 }
 
-// A wrapper is built when it closes, since its children have to be built first.
-spec fn element_for(token: Token, declaration: Declaration<Int>) -> Int? {
-  :tag(tag) = token else return none
-  if tag.shape is :close | :object { declaration.elements.value.get(tag.name) } else { none }
+spec fn has_accepted_translation(
+  declaration: Declaration<Int>,
+  catalog: Map<Text, Text>,
+  language: Str,
+) -> Bool {
+  catalog.get(language) is some(source) and declaration.check(language, source) succeeds
 }
 
+spec fn rejection_of(
+  declaration: Declaration<Int>,
+  catalog: Map<Text, Text>,
+  language: Str,
+) -> Rejection? {
+  source = try catalog.get(language)
+  if declaration.check(language, source) fails rejection { rejection } else { none }
+}
+
+// When `render` fails, and which elements it builds.
 pub fn elements_built(sentence: Sentence<Int>, values: [(Str, Str)], counts: [Count]) -> List<Int> {
   claim terminates
   claim never panics
@@ -122,39 +131,10 @@ pub fn elements_built(sentence: Sentence<Int>, values: [(Str, Str)], counts: [Co
   built
 }
 
-// An output that loses nothing: each byte of text, and where each element starts and ends.
-pub type Mark = byte(u8) | start | end(Int)
-pub type Marks = List<Mark>
-
-// The proof has to name a type that the two functions below could fail with, though they never do.
-pub data Failure {}
-
-fn text_marks(text: Str) -> Marks { text.bytes.map(byte => Mark.byte(byte)) }
-
-fn element_marks(element: Int, take children: List<Marks>) -> Marks {
-  var marks: Marks = [:start]
-  marks.append(children.flat_map(child => child))
-  marks.push(:end(element))
-  marks
-}
-
-spec fn joined(pieces: [Marks]) -> [Mark] { pieces.flat_map(piece => piece) }
-
-spec fn as_text(bytes: [u8]) -> [Mark] { bytes.map(byte => Mark.byte(byte)) }
-
-// The defaults are never used for a Sentence, which has an element or a value for each of its tags.
-spec fn marks_for(token: Token, elements: Map<Text, Int>, values: Map<Text, Text>) -> [Mark] {
-  match token {
-    :text(text) => as_text(text.bytes)
-    :tag(tag) => match tag.shape {
-      :value => as_text((values.get(tag.name) else "").bytes)
-      :open => [Mark.start]
-      :close => [Mark.end(elements.get(tag.name) else 0)]
-      :object => [Mark.start, Mark.end(elements.get(tag.name) else 0)]
-    }
-    :number(count) => as_text((values.get(count.name.value) else "").bytes)
-    else => []
-  }
+// A wrapper is built when it closes, since its children have to be built first.
+spec fn element_for(token: Token, declaration: Declaration<Int>) -> Int? {
+  :tag(tag) = token else return none
+  if tag.shape is :close | :object { declaration.elements.value.get(tag.name) } else { none }
 }
 
 // Without single spacing, the output is the translation with the right form of each plural, in its
@@ -177,25 +157,6 @@ pub proof fn renders_as_written(sentence: Sentence<Int>, values: [(Str, Str)], c
   if Arguments(values, counts, rules) returns given {
     assembles_as_written(sentence.shown(given.numbers), elements, given.texts)
   }
-}
-
-spec fn unspaced(marks: [Mark]) -> [Mark] {
-  marks.filter(mark => not (mark is :byte(byte) and spacing.is_spacing(byte)))
-}
-
-// Whether the output differs from the tokens only in spacing, and only in that of the translation's
-// own text, so that each value or count is still there byte for byte.
-spec fn is_respaced(
-  output: [Mark],
-  tokens: [Token],
-  elements: Map<Text, Int>,
-  values: Map<Text, Text>,
-) -> Bool {
-  unspaced(output) == unspaced(tokens.flat_map(token => marks_for(token, elements, values)))
-    and any spaced: List<Token> {
-      spacing.without_spacing(spaced) == spacing.without_spacing(tokens)
-        and output == spaced.flat_map(token => marks_for(token, elements, values))
-    }
 }
 
 // With single spacing, only the translation's own spacing differs from that output.
@@ -254,7 +215,7 @@ pub proof fn keeps_required_link(sentence: Sentence<Int>, numbers: Numbers, name
 
 // If no count is declared, the test in `check` is just that the translation keeps the rules, and
 // one that passes has no plural, so that it's shown whole.
-pub proof fn no_count_means_no_change(tokens: [Token], rules: Rules, plural_rule: PluralRule?) {
+pub proof fn judged_whole_without_counts(tokens: [Token], rules: Rules, plural_rule: PluralRule?) {
   require readings.is_nested(tokens) and every _, rule in rules { rule.kind is not :count }
   claim readings.is_usable(tokens, rules, plural_rule) == validity.keeps_rules(tokens, rules)
   claim if validity.keeps_rules(tokens, rules) { not readings.has_plural(tokens) }
