@@ -1,8 +1,7 @@
 // Corners where two rules meet, whose answers a rearrangement of the code could easily change.
 
 import sentences { Count, Declaration, Part, count, object, value, wrapper }
-import ./helpers { Element, tree }
-import ./plural_helpers { shown, verdict }
+import ./helpers { Element, shown, tree, verdict }
 
 const parts: List<Part<Element>> = [
   count("n"),
@@ -52,9 +51,9 @@ test "a declaration's first bad name is reported, and before a mistake in may_ho
 }
 
 test "an unclosed plural is reported after a tag that's cut short, and before an unclosed wrapper" {
-  expect verdict(`{n, plural, one {a} other {<b`, "en", parts)
+  expect verdict(`{n, plural, one {a} other {<b`, parts)
     == `en, line 1, column 28: expected <name>, </name> or <name/>, or \< for the sign itself`
-  expect verdict(`{n, plural, one {a} other {<b>`, "en", parts)
+  expect verdict(`{n, plural, one {a} other {<b>`, parts)
     == "en, line 1, column 1: the plural of 'n' is never closed"
 }
 
@@ -81,6 +80,6 @@ test "a fullwidth ＃ and a blank form are each reported, and the reader gets th
 }
 
 test "a carriage return and a line feed are one line break, and an emoji is one column" {
-  expect verdict("a\r\n🙂 \{zz}", "en", parts)
+  expect verdict("a\r\n🙂 \{zz}", parts)
     == "en, line 2, column 3: this sentence has no part named 'zz'"
 }

@@ -1,8 +1,8 @@
 // The forms that each language needs and picks.
 
 import sentences { Category, Declaration, PluralRule, Sentence, count }
-import ./helpers { Element }
-import ./plural_helpers { checked, inbox_parts, shown, verdict }
+import ./helpers { Element, shown, verdict }
+import ./plural_helpers { checked, inbox_parts }
 
 const files = `<inbox>{n, plural, one {# file} other {# files}}</inbox>`
 
@@ -27,7 +27,7 @@ test "a language goes by its name up to any hyphen" {
   expect shown(checked(files, "fr-CA"), 0) == "[0 file]"
   expect shown(checked(files, each("ja", "zh-Hant-TW")), 1) == "[1 files]"
   unknown = each("fry", "fr_CA", "FR", "")
-  expect verdict(files, unknown)
+  expect verdict(files, inbox_parts(), unknown)
     == "{unknown}, line 1, column 8: no plural rule is known for '{unknown}'"
 }
 
@@ -109,7 +109,7 @@ test "a plural needs other and each form for a small number, and the first missi
   for subset in 0..64 {
     forms = Category.all.filter(form => ((subset >> Int(form)) & 1) == 1)
     missing = Category.all.first_where(form => needed.has(form) and not forms.has(form))
-    expect verdict(plural_with(forms), language) == match missing {
+    expect verdict(plural_with(forms), inbox_parts(), language) == match missing {
       some(form) => "{language}, line 1, column 8: the plural of 'n' needs the form '{form.name}'"
       none => "accepted"
     }
@@ -117,9 +117,9 @@ test "a plural needs other and each form for a small number, and the first missi
 }
 
 test "a plural can't borrow another's forms, and the first to start is reported" {
-  expect verdict(`{n, plural, one {{k, plural, other {a}}}}`)
+  expect verdict(`{n, plural, one {{k, plural, other {a}}}}`, inbox_parts())
     == "en, line 1, column 1: the plural of 'n' needs the form 'other'"
-  expect verdict(`{n, plural, few {{k, plural, other {a}}} one {} other {}}`)
+  expect verdict(`{n, plural, few {{k, plural, other {a}}} one {} other {}}`, inbox_parts())
     == "en, line 1, column 18: the plural of 'k' needs the form 'one'"
 }
 

@@ -1,8 +1,8 @@
 // Which form of a plural is shown.
 
 import sentences { Count, ValueError }
-import ./helpers { tree }
-import ./plural_helpers { checked, shown }
+import ./helpers { shown, tree }
+import ./plural_helpers { checked }
 
 const messages =
   `You have <inbox>{n, plural, =0 {no messages} one {a message} other {# messages}}</inbox>.`

@@ -2,8 +2,7 @@
 
 import sentences { Declaration, Part, count, object, value }
 import unicode
-import ./helpers { Element, every_char }
-import ./plural_helpers { shown, verdict }
+import ./helpers { Element, every_char, shown, verdict }
 
 const parts: List<Part<Element>> = [
   object("icon", :icon, occurs: :any_number),
@@ -21,7 +20,7 @@ test "in a form, # is the count even inside a word" {
 }
 
 test "a fullwidth ＃ in a form is refused" {
-  expect verdict(`{n, plural, other {＃件}}`, "ja", parts)
+  expect verdict(`{n, plural, other {＃件}}`, parts, "ja")
     == `ja, line 1, column 20: expected # for the count, or \＃ for the sign itself`
 }
 

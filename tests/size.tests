@@ -2,8 +2,8 @@
 // grew with the square of a translation's size.
 
 import sentences { Declaration, Part, count, object, value, wrapper }
-import ./helpers { Element }
-import ./plural_helpers { checked, shown, verdict }
+import ./helpers { Element, shown, verdict }
+import ./plural_helpers { checked, inbox_parts }
 
 const repeats = 200_000
 
@@ -101,14 +101,14 @@ test "very many different parts, deep inside plurals, are checked in good time" 
   parts = List.filled_by(size, number => object("{number}", Element.icon)) + [count("n")]
   objects = List.filled_by(size, number => "<{number}/>").join("")
   deep = `{n, plural, other {`.repeat(size) + objects + "}}".repeat(size)
-  expect verdict("\{n, plural, =0 \{{deep}} other \{{deep}}}", "ja", parts) == "accepted"
-  expect verdict("\{n, plural, =0 \{a} other \{{deep}}}", "ja", parts)
+  expect verdict("\{n, plural, =0 \{{deep}} other \{{deep}}}", parts, "ja") == "accepted"
+  expect verdict("\{n, plural, =0 \{a} other \{{deep}}}", parts, "ja")
     == "ja, line 1, column 13: <0/> is required, but is missing from the form '=0'"
 }
 
 test "a very long name isn't copied for each #" {
   name = "n".repeat(repeats)
-  expect verdict("\{{name}, plural, other \{{"#".repeat(repeats)}}}")
+  expect verdict("\{{name}, plural, other \{{"#".repeat(repeats)}}}", inbox_parts())
     == "en, line 1, column 1: this sentence has no part named '{name}'"
 }
 

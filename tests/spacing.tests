@@ -1,5 +1,5 @@
 import sentences { Count, Declaration, Part, Sentence, count, object, value, wrapper }
-import ./helpers { Element, Node, every_char, tree }
+import ./helpers { Element, Node, every_char, shown, tree }
 
 fn parts() -> List<Part<Element>> {
   [
@@ -14,24 +14,6 @@ fn parts() -> List<Part<Element>> {
 
 fn spaced(source: Str, language: Str = "en") -> Sentence<Element> {
   Declaration(parts(), single_spaced: true).check(language, source)
-}
-
-// Renders a sentence as text, with each element in square brackets.
-fn shown(
-  sentence: Sentence<Element>,
-  title: Str = "",
-  name: Str = "Ann",
-  n: Int = 2,
-  n_text: Str? = none,
-) -> Text {
-  pieces = sentence.render(
-    [("title", title), ("name", name)],
-    text => "{text}",
-    (_, children) => "[{children.join("")}]",
-    counts: [Count { name: "n", number: n, text: n_text }],
-  )
-
-  pieces.join("")
 }
 
 fn pieces_of(source: Str) -> List<Node> {
@@ -67,8 +49,9 @@ test "a run carries on across an empty value, form or count" {
   sentence = spaced(
     `Dear {title} {name}, read {n, plural, one {} other {all # of}} <terms>our terms</terms>.`
   )
-  expect shown(sentence, "", "Ann", 1) == "Dear Ann, read [our terms]."
-  expect shown(sentence, "Dr", "Lee", 3) == "Dear Dr Lee, read all 3 of [our terms]."
+  expect shown(sentence, n: 1, title: "", name: "Ann") == "Dear Ann, read [our terms]."
+  expect shown(sentence, n: 3, title: "Dr", name: "Lee")
+    == "Dear Dr Lee, read all 3 of [our terms]."
   expect shown(sentence, n_text: "") == "Dear Ann, read all of [our terms]."
 }
 
@@ -114,14 +97,14 @@ test "a rejection has its position in the translation as it was written" {
 test "a value or a count's text keeps its own spacing, even at an end of the sentence" {
   text = each("Ann  Lee", "a\r\n\tb", " Ann ", " ", "\n\n")
   inserted = each(`{name}`, `{n}`, `{n, plural, one {#} other { # }}`)
-  expect shown(spaced(" <terms> {inserted} </terms> "), name: text, n_text: text) == "[{text}]"
+  expect shown(spaced(" <terms> {inserted} </terms> "), n_text: text, name: text) == "[{text}]"
 }
 
 test "a run that has a value's spacing gets no more" {
   sentence = spaced(`Dear {title} <terms>{name}</terms> !`)
-  expect shown(sentence, each("Dr ", " Dr", " Dr ")) == "Dear Dr [Ann] !"
-  expect shown(sentence, " ") == "Dear [Ann] !"
-  expect shown(sentence, "Dr", "Ann  Lee\n") == "Dear Dr [Ann  Lee\n]!"
+  expect shown(sentence, title: each("Dr ", " Dr", " Dr ")) == "Dear Dr [Ann] !"
+  expect shown(sentence, title: " ") == "Dear [Ann] !"
+  expect shown(sentence, title: "Dr", name: "Ann  Lee\n") == "Dear Dr [Ann  Lee\n]!"
 }
 
 test "nor does one that has a value's tab or line break" {

@@ -27,7 +27,7 @@ fn model(output: Str) -> Text {
   spaced.replace("_", " ")
 }
 
-fn shown(sentence: Sentence<Text>, own_space: Str) -> Text {
+fn output_of(sentence: Sentence<Text>, own_space: Str) -> Text {
   (leading, trailing) = ("{own_space}l", "t{own_space}{own_space}")
   pieces = sentence.render(
     [("empty", ""), ("leading", leading), ("trailing", trailing)],
@@ -59,7 +59,7 @@ fn compare_all(pieces: [Str], size: Int) -> Int {
       continue
     }
 
-    expect shown(spaced.check("en", source), " ") == model(shown(sentence, "_"))
+    expect output_of(spaced.check("en", source), " ") == model(output_of(sentence, "_"))
     accepted += 1
   }
 

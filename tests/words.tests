@@ -2,7 +2,7 @@
 
 import sentences { Declaration, Occurs, Part, object, value, wrapper }
 import unicode
-import ./helpers { Element, every_char, problem_with, tree }
+import ./helpers { Element, every_char, problem_with, tree, verdict }
 
 fn parts(occurs: Occurs = :once) -> List<Part<Element>> {
   [
@@ -11,12 +11,6 @@ fn parts(occurs: Occurs = :once) -> List<Part<Element>> {
     object("icon", :icon, occurs: :at_most_once),
     value("name", occurs: :any_number),
   ]
-}
-
-fn reason_for(source: Str, occurs: Occurs = :once) -> Text {
-  declaration = Declaration(parts(occurs))
-  _ = declaration.check("fr", source) catch rejection { return "{rejection}" }
-  "accepted"
 }
 
 const only_a_value = `<terms>{name}</terms>, lisez nos conditions.`
@@ -41,7 +35,7 @@ test "a link around only a value is reported, and the reader gets the next langu
 }
 
 test "an object or a sign isn't words" {
-  expect reason_for(each(only_an_object, only_a_sign))
+  expect verdict(each(only_an_object, only_a_sign), parts(), "fr")
     == "fr, line 1, column 29: <terms> needs words of its own inside it"
 }
 
@@ -52,7 +46,7 @@ test "nor are the names in tags, escapes, symbols or letters that draw nothing" 
 
 test "words count wherever they are in the wrapper" {
   content = each("<b>規約</b><icon/>", `{name} 2`, "<b></b>a", "a<b></b>", "<b>.</b><b>a</b>")
-  expect reason_for("<terms>{content}</terms>", each(Occurs.all)) == "accepted"
+  expect verdict("<terms>{content}</terms>", parts(each(Occurs.all)), "fr") == "accepted"
 }
 
 test "by default a wrapper doesn't need words" {
@@ -62,20 +56,20 @@ test "by default a wrapper doesn't need words" {
 }
 
 test "a required wrapper that's empty is reported as empty" {
-  expect reason_for("<terms></terms> x")
+  expect verdict("<terms></terms> x", parts(), "fr")
     == "fr, line 1, column 8: <terms> is required, but has nothing visible inside it"
 }
 
 test "an optional one can be left out, but not left empty" {
-  expect reason_for("<terms></terms> x", :at_most_once)
+  expect verdict("<terms></terms> x", parts(:at_most_once), "fr")
     == "fr, line 1, column 8: <terms> needs words of its own inside it"
-  expect reason_for("x", :at_most_once) == "accepted"
+  expect verdict("x", parts(:at_most_once), "fr") == "accepted"
 }
 
 test "each use needs words, and can't borrow those of another" {
-  expect reason_for("<terms>a</terms><terms>.</terms>", :any_number)
+  expect verdict("<terms>a</terms><terms>.</terms>", parts(:any_number), "fr")
     == "fr, line 1, column 25: <terms> needs words of its own inside it"
-  expect reason_for("<terms>a<terms>.</terms>a</terms>", :any_number)
+  expect verdict("<terms>a<terms>.</terms>a</terms>", parts(:any_number), "fr")
     == "fr, line 1, column 17: <terms> needs words of its own inside it"
 }
 
