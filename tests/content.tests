@@ -1,6 +1,6 @@
 import sentences { Declaration, Part, object, value, wrapper }
 import unicode
-import ./helpers { Element, every_char, problem_with }
+import ./helpers { Element, accepts_char, every_char, problem_with }
 
 const parts: List<Part<Element>> = [
   wrapper("terms", :link("/terms"), may_hold: ["b", "icon"]),
@@ -51,14 +51,9 @@ fn can_be_clicked(c: Char) -> Bool {
   has_width and not (c.is_space() or unicode.is_default_ignorable(c) or is_drawn_blank)
 }
 
-fn fills_link(c: Char, declaration: Declaration<Element>) -> Bool {
-  escape = if c is '<' | '{' | '}' | '\\' { `\` } else { "" }
-  _ = declaration.check("en", "a<terms>{escape}{c}</terms>") catch _ { return false }
-  true
-}
-
 test "a character fills a required link just if it gives a reader something to click" {
   declaration = Declaration(parts)
-  misjudged = every_char().filter(c => fills_link(c, declaration) != can_be_clicked(c))
+  misjudged =
+    every_char().filter(c => accepts_char(declaration, "a<terms>◦</terms>", c) != can_be_clicked(c))
   expect misjudged == []
 }

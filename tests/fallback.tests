@@ -108,6 +108,7 @@ table Entry          | source: Str?               | is_usable: Bool {
   malformed_value    | `{`                        | false
   malformed_plural   | `{n, select,`              | false
   malformed_form     | `{n, plural, a`            | false
+  fullwidth_sign     | `{n, plural, other {＃}}`  | false
   unclosed_plural    | `{n, plural,`              | false
   form_given_twice   | `{n, plural, =0 {} =0 {}}` | false
   no_plural_rule     | `{n, plural, other {}}`    | false

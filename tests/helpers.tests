@@ -56,3 +56,10 @@ pub fn shown(
 pub fn every_char() -> List<Char> {
   List.filled_by(0x110000, code => u32(code)).filter_map(code => Char.of(code))
 }
+
+// Whether a translation is accepted with a character, escaped if it has to be, in place of its ◦.
+pub fn accepts_char(declaration: Declaration<Element>, source: Str, c: Char) -> Bool {
+  escape = if c is '<' | '{' | '}' | '\\' { `\` } else { "" }
+  _ = declaration.check("en", source.replace("◦", "{escape}{c}")) catch _ { return false }
+  true
+}

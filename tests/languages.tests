@@ -1,6 +1,6 @@
 // The forms that each language needs and picks.
 
-import sentences { Category, Declaration, PluralRule, Sentence, count }
+import sentences { Category, Declaration, Part, PluralRule, count }
 import ./helpers { Element, shown, verdict }
 import ./plural_helpers { checked, inbox_parts }
 
@@ -31,17 +31,11 @@ test "a language goes by its name up to any hyphen" {
     == "{unknown}, line 1, column 8: no plural rule is known for '{unknown}'"
 }
 
-fn with_count(
-  source: Str,
-  language: Str,
-  rules: List<(Text, PluralRule)> = [],
-) -> Sentence<Element> {
-  Declaration<Element>([count("n")], Map.of_pairs(rules)).check(language, source)
-}
+const only_a_count: List<Part<Element>> = [count("n")]
 
 test "French shows its form for millions" {
-  sentence =
-    with_count(`{n, plural, one {# fichier} many {# de fichiers} other {# fichiers}}`, "fr")
+  source = `{n, plural, one {# fichier} many {# de fichiers} other {# fichiers}}`
+  sentence = Declaration(only_a_count).check("fr", source)
   expect [0, 1000, 1_000_000, 1_500_000, 2_000_000].map(n => shown(sentence, n)) == [
     "0 fichier",
     "1000 fichiers",
@@ -52,15 +46,18 @@ test "French shows its form for millions" {
 }
 
 test "the form for millions is optional" {
-  sentence = with_count(`{n, plural, one {# fichier} other {# fichiers}}`, each("fr", "es", "it"))
+  source = `{n, plural, one {# fichier} other {# fichiers}}`
+  sentence = Declaration(only_a_count).check(each("fr", "es", "it"), source)
   expect shown(sentence, 1_000_000) == "1000000 fichiers"
 }
 
 test "Spanish and Italian have a form for millions too, and an = form wins over it" {
+  declaration = Declaration(only_a_count)
   source = `{n, plural, =2000000 {E} one {A} many {M} other {O}}`
-  expect ["es-MX", "it", "en", "de"].map(language => shown(with_count(source, language), 1_000_000))
-    == ["M", "M", "O", "O"]
-  expect [0, 2_000_000].map(n => shown(with_count(source, "es"), n)) == ["O", "E"]
+  expect ["es-MX", "it", "en", "de"].map(
+    language => shown(declaration.check(language, source), 1_000_000)
+  ) == ["M", "M", "O", "O"]
+  expect [0, 2_000_000].map(n => shown(declaration.check("es", source), n)) == ["O", "E"]
 }
 
 // A plural in which each form shows its own label.
@@ -131,8 +128,11 @@ fn one_for(special: Int) -> PluralRule {
   PluralRule { forms: [:one], pick: form_for_just(_, special, :one) }
 }
 
-fn with_rules(rules: List<(Text, PluralRule)>) -> Declaration<Element> {
-  Declaration(inbox_parts(), plural_rules: Map.of_pairs(rules))
+fn with_rules(
+  rules: List<(Text, PluralRule)>,
+  parts: List<Part<Element>> = inbox_parts(),
+) -> Declaration<Element> {
+  Declaration(parts, plural_rules: Map.of_pairs(rules))
 }
 
 test "a rule of my own serves a language that has none, and its regions" {
@@ -153,7 +153,8 @@ fn for_one_and_two(language: Str) -> Text {
     ("zh", PluralRule { forms: [:zero, :two], pick: form_for_just(_, 2, :two) }),
   ]
 
-  sentence = with_count(`{n, plural, zero {Z} one {A} two {T} other {O}}`, language, rules)
+  source = `{n, plural, zero {Z} one {A} two {T} other {O}}`
+  sentence = with_rules(rules, only_a_count).check(language, source)
   shown(sentence, 1) + shown(sentence, 2)
 }
 

@@ -2,7 +2,7 @@
 
 import sentences { Declaration, Occurs, Part, object, value, wrapper }
 import unicode
-import ./helpers { Element, every_char, problem_with, tree, verdict }
+import ./helpers { Element, accepts_char, every_char, problem_with, tree, verdict }
 
 fn parts(occurs: Occurs = :once) -> List<Part<Element>> {
   [
@@ -95,14 +95,9 @@ fn can_be_read(c: Char) -> Bool {
   unicode.category(c).label is "Lu" | "Ll" | "Lt" | "Lm" | "Lo" | "Nd" and not blank_letters.has(c)
 }
 
-fn passes_for_words(c: Char, declaration: Declaration<Element>) -> Bool {
-  escape = if c is '<' | '{' | '}' | '\\' { `\` } else { "" }
-  _ = declaration.check("en", "<terms>.{escape}{c}</terms>") catch _ { return false }
-  true
-}
-
 test "a character counts as words just if it's a visible letter or digit" {
   declaration = Declaration(parts())
-  misjudged = every_char().filter(c => passes_for_words(c, declaration) != can_be_read(c))
+  misjudged =
+    every_char().filter(c => accepts_char(declaration, "<terms>.◦</terms>", c) != can_be_read(c))
   expect misjudged == []
 }
