@@ -35,7 +35,7 @@ test "signs that begin no tag are text" {
   expect outline(source) == source
 }
 
-test "so are near misses of a tag that have no letter or slash straight after a <" {
+test "a near miss of a tag is text if it has no letter or slash straight after a <" {
   source = each("<0/", `<0 alt="x"/>`, "<_icon/", "< icon>", "＜icon/＞")
   expect outline(source) == source
 }
@@ -239,7 +239,7 @@ test "every short mix of number signs and backslashes is read as the model reads
   for written in strings_of(`#＃＄﹟\<`, each(0..=5)) { expect_read_as_model("{written} ", place) }
 }
 
-test "so is every short mix of signs, backslashes and direction marks" {
+test "every short mix of signs, backslashes and direction marks is read as the model reads it" {
   place = each(Place.all)
   for written in strings_of("#＃<>\\\u{200e} ", each(0..=5)) {
     expect_read_as_model("{written} ", place)
@@ -274,7 +274,7 @@ test "strings that look the same are read the same, wherever an invisible charac
   }
 }
 
-test "so are strings of any of the signs, outside a plural or in one" {
+test "an invisible character doesn't change how signs are read, outside a plural or in one" {
   (invisible, place) = (each(invisibles), each(Place.all))
   for written in strings_of(`<>{}/\#＃é`, each(0..=3)) {
     expect_ignored_anywhere(invisible, place.before + written + place.after)

@@ -171,7 +171,7 @@ test "my rule is found in good time for a very long name" {
   expect for_one_and_two("zh-Hant" + "-x".repeat(200_000)) == "AO"
 }
 
-test "so it is if I have very many rules, or one with a very long name" {
+test "my rule is found in good time among very many, or beside one with a very long name" {
   long = "zh" + "-x".repeat(200_000)
   rules = List.filled_by(100_000, number => ("zh-{number}", one_for(number)))
   declaration = with_rules(rules + [("{long}-y", one_for(1)), ("zh-x", one_for(2))])

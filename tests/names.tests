@@ -32,7 +32,7 @@ test "a tag whose name was translated is rejected by that name" {
   expect problem_with("<शर्तें>a</शर्तें>", parts) == :undeclared("शर्तें")
 }
 
-test "so is a numbered tag whose digit was translated" {
+test "a numbered tag whose digit was translated is rejected by that digit" {
   expect problem_with("a <३/>", [object("3", :icon, occurs: :at_most_once)]) == :undeclared("३")
 }
 

@@ -63,7 +63,7 @@ test "a required part that a form lacks is reported at its label" {
   expect verdict(source, inbox_parts(:at_most_once)) == "accepted"
 }
 
-test "one that every form lacks is just missing" {
+test "a required part that every form lacks is just missing" {
   expect verdict(`{n, plural, one {a} other {b}}`, inbox_parts())
     == "en: <inbox>…</inbox> is required, but is missing"
 }

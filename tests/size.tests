@@ -23,17 +23,17 @@ test "a very long translation is checked and rendered whole" {
   expect rendered_size(each("<", " ", `\\`, `{v}`, "<i/>", "<b></b>")) == repeats + 1
 }
 
-test "so is one that's full of tags that never finish" {
+test "a very long translation that's full of tags that never finish is rendered whole" {
   expect rendered_size(each("< a", "< /", "<3 ")) == 3 * repeats + 1
 }
 
-test "so is one with very many invisible characters after its backslashes" {
+test "a translation with very many invisible characters after its backslashes is rendered whole" {
   marks = "\u{200e}".repeat(repeats)
   expect shown(checked("<inbox>a\\{marks}<\\{marks}b</inbox>"), 1) == "[a{marks}<\\{marks}b]"
   expect rendered_size("\\\u{200e}<") == 4 * repeats + 1
 }
 
-test "so is one in which every link is a different one" {
+test "a translation with very many different links is rendered whole" {
   declaration = Declaration(List.filled_by(repeats, number => wrapper("{number}", Element.bold)))
   source = List.filled_by(repeats, number => "<{number}>a</{number}>").join("")
   expect declaration.check("en", source).render([], _ => 0, (_, _) => 1).sum() == repeats
@@ -45,7 +45,7 @@ table PartKind | source: Str {
   values       | `{#}`
 }
 
-test "so is one with very many different parts, in any mix of kinds, inside a wrapper" {
+test "a wrapper that holds very many different parts, in any mix of kinds, is rendered whole" {
   kinds = [each(PartKind.all), each(PartKind.all)]
   names = List.filled_by(repeats, number => "{number}")
   var parts: List<Part<Element>> = [wrapper("b", :bold, may_hold: names)], source = ""
@@ -65,7 +65,7 @@ test "so is one with very many different parts, in any mix of kinds, inside a wr
     == [names.size]
 }
 
-test "so is one whose only word is deep inside wrappers that all need it" {
+test "a translation whose only word is deep inside wrappers that all need it is rendered whole" {
   declaration = Declaration([
     wrapper("b", Element.bold, occurs: :any_number, may_hold: ["b"], needs_words: true),
   ])
@@ -74,14 +74,14 @@ test "so is one whose only word is deep inside wrappers that all need it" {
   expect sentence.render([], _ => 0, (_, depths) => depths.sum() + 1) == [repeats]
 }
 
-test "so is one with very many plurals in a row" {
+test "very many plurals in a row are checked and rendered in good time" {
   plurals = each(10_000, 100_000)
   sentence = checked("<inbox>a</inbox>" + `{n, plural, one {x} other {y}}`.repeat(plurals))
   expect shown(sentence, 1) == "[a]" + "x".repeat(plurals)
   expect shown(sentence, 2) == "[a]" + "y".repeat(plurals)
 }
 
-test "so is one with each plural inside the one before" {
+test "very many plurals, each inside the one before, are checked and rendered in good time" {
   plurals = each(10_000, 100_000)
   sentence = checked(
     "<inbox>a</inbox>" + `{n, plural, one {x} other {y`.repeat(plurals) + "}}".repeat(plurals)
@@ -90,7 +90,7 @@ test "so is one with each plural inside the one before" {
   expect shown(sentence, 2) == "[a]" + "y".repeat(plurals)
 }
 
-test "so is a plural with very many forms" {
+test "a plural with very many forms is checked and rendered in good time" {
   forms = List.filled_by(100_000, number => "={number} \{<inbox>{number}</inbox>}").join("")
   sentence = checked("\{n, plural, {forms} other \{<inbox>a</inbox>}}", "ja")
   expect shown(sentence, 54_321) == "[54321]"

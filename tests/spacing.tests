@@ -107,7 +107,7 @@ test "a run that has a value's spacing gets no more" {
   expect shown(sentence, title: "Dr", name: "Ann  Lee\n") == "Dear Dr [Ann  Lee\n]!"
 }
 
-test "nor does one that has a value's tab or line break" {
+test "a run that has a value's tab or line break gets no space" {
   space = each("\t", "\n", "\r")
   declaration = Declaration<Element>([value("name", occurs: :any_number)], single_spaced: true)
   expect shown(declaration.check("en", `Hi {name}.`), name: "{space}Ann") == "Hi{space}Ann."

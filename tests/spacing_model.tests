@@ -71,6 +71,6 @@ test "every short mix of words, spacing and parts is checked as before, and spac
   expect compare_all(pieces, each(1..=5)) > 0
 }
 
-test "so is every longer mix of words, spaces and wrappers" {
+test "every longer mix of words, spaces and wrappers is checked and spaced as in the model" {
   expect compare_all(["x", " ", "<b>", "</b>"], each(6..=9)) > 100
 }

@@ -39,7 +39,7 @@ test "an object or a sign isn't words" {
     == "fr, line 1, column 29: <terms> needs words of its own inside it"
 }
 
-test "nor are the names in tags, escapes, symbols or letters that draw nothing" {
+test "the names in tags, escapes, symbols and letters that draw nothing aren't words" {
   content = each("<b>.</b>", `<b>{name}</b>`, `\<\\`, "_", "→ 🙂", ".\u{3164}", ".\u{301}")
   expect problem_with("a<terms>{content}</terms>a", parts(each(Occurs.all))) == :wordless("terms")
 }
@@ -60,7 +60,7 @@ test "a required wrapper that's empty is reported as empty" {
     == "fr, line 1, column 8: <terms> is required, but has nothing visible inside it"
 }
 
-test "an optional one can be left out, but not left empty" {
+test "an optional wrapper that needs words can be left out, but not left empty" {
   expect verdict("<terms></terms> x", parts(:at_most_once), "fr")
     == "fr, line 1, column 8: <terms> needs words of its own inside it"
   expect verdict("x", parts(:at_most_once), "fr") == "accepted"
