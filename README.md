@@ -1,10 +1,16 @@
 # sentences
 
 A Stet package that renders translated sentences with links, emphasis and widgets in them.
-Translators choose where those parts go, and your program chooses what they are.
+In "Read our terms before joining", the link belongs in a different place in each language.
+Translators choose where such parts go, with simple tags, and your program chooses what they are.
+A translation that loses a required link, or adds one of its own, is never shown.
 
 Add it to your project with `stet add PATH/TO/THIS/FOLDER local/sentences`. Your program needs no
 proofs of its own to be released, though its first release takes a while to check the package's.
+
+It takes three steps to show a sentence. You declare its parts, choose the first of the reader's
+languages that has a usable translation, and render that with two functions of your own. Put this in
+src/main.stet, and run it with `stet run src/main.stet`:
 
 ```stet
 import markup
@@ -126,8 +132,12 @@ the built-in one. That's for plural rules alone, and not for choosing a translat
 fn turkish(number: Int) -> Category { if number == 1 { :one } else { :other } }
 
 rule = PluralRule { forms: [:one], pick: turkish }
-inbox = Declaration(parts, plural_rules: Map.of_pairs([("tr", rule)]))
+inbox = Declaration<Element>([count("n")], plural_rules: Map.of_pairs([("tr", rule)]))
+sentence = inbox.check("tr", `{n, plural, one {bir ileti} other {# ileti}}`)
+pieces = sentence.render([], text_html, element_html, [Count { name: "n", number: 1 }])
 ```
+
+That's `bir ileti`. Import `Category` and `PluralRule` too, and put `turkish` outside `main`.
 
 **A rule that might panic stops your program's release.** Stet has to prove that `pick` returns for
 every `Int`, even a negative one, though it's never given one. So `forms[number % 3]` is refused, and
@@ -163,6 +173,10 @@ That's `Dear Ann, read <a href='/terms'>our terms</a>`.
 **It works alike in every language,** so a line break becomes a space even in Japanese, which has no
 spaces between its words.
 
+**It knows nothing of punctuation,** so an empty value, or a form that's laid out over several lines,
+can leave a space before a comma or a full stop. With an empty name, `Dear {name}, see` gives
+`Dear , see`.
+
 ## Calls
 
 | Call | What it does | It fails with |
@@ -182,81 +196,61 @@ are passed on. `text` is given raw text, so it has to do any escaping that your 
 control, such as U+202E, can change the direction of the text after it. Guarding against that is
 left to you.
 
+**A program that says `must not panic` is refused** where it calls `check` or `choose`, since they
+reach a guard in Stet's own sets. It can say `must only panic explicitly` instead, and a function of
+yours that calls `check` can say `claim never panics`.
+
 ## What's proved
 
-These rules start from the tags, plurals and text that were parsed from a translation. That they're
-parsed correctly is mostly only tested. A *reading* is a translation with one form taken from each
-plural, or the whole of it if it has none.
+Stet's prover has shown that these hold for every input. All but the last take it as given that a
+translation was parsed into the right tags, plurals and text, which is mostly only tested.
 
-- A declaration has just the names that you gave it, each with its own rules and element. It's
-  refused only for an invalid or repeated name, or an undeclared one in `may_hold`, and the error
-  has a name that's at fault in that way.
-- `check` accepts a translation that it can parse if, and only if, all of these hold:
-  - It has only declared parts, each written as its own kind. Its tags pair up, and none across a
-    form's edge.
-  - If it has plurals, a rule was found for its language, and each has `other` and that rule's forms.
-  - Every reading has every required part, and nothing in it repeats or nests unless that was allowed.
-  - Every reading has visible text, a value, a count or an object, and so does each use of a required
-    wrapper in it.
-  - In every reading, each use of a wrapper that needs words holds a visible letter or digit of its text.
-- If `check` rejects a translation that it could parse, the `problem` is real, and any `position` is
-  that of a tag, plural or form that has it. If wrappers are still open at the end, it's the
-  innermost one's opening tag.
-- `choose` returns the translation in the first language that `check` accepts, and fails only if
-  there is none. It reports every rejection on the way, once and in order, and its failure has them
-  all.
-- A language gets the most specific rule that you gave for it, and a built-in one only if you gave
-  none.
-- Whatever the numbers are, `render` shows each plural's matching `=` form, or else the one that the
-  rule picks, or else `other`, and nothing from the rest. What it shows keeps all the rules above, so
-  no number makes a required link vanish.
-- `render` builds each wrapper and object in that reading once, from the element that was declared
-  for its name, and builds no others, whatever the values are.
-- Without single spacing, the output has that reading's order, nesting and text, with nothing lost or
-  added. With it, only the spacing in the translation's own text can differ.
-- Each value and count is shown as text, byte for byte. A wrapper that needs words has them, whatever
-  values you give.
-- Single spacing turns each run into one space, at the first place that's inside the fewest wrappers.
-  It adds none at an end of the sentence, or beside a value's own spacing. Only that choice of place
-  is proved. Finding the runs, dropping them and writing the spaces are only tested.
-- `render` fails only if a declared value or count isn't given, a name is given twice, or a declared
-  count is negative, and the error says which.
-- If you declare no count, every translation with a plural is rejected, and the others are judged
-  and rendered whole.
-- `check`, `choose` and `render` always end, and never panic. That includes parsing a translation,
-  but not running out of memory.
+- **A declaration means what you wrote.** It has just your parts, each with its own rules and element.
+  It's refused only for an invalid or repeated name, or an undeclared one in `may_hold`.
+- **`check` accepts a translation if, and only if, it keeps the rules above.** Those cover its names,
+  how its tags pair up and nest, how often parts occur, what its wrappers hold and which forms its
+  plurals have. It also has to show something, whichever forms are picked.
+- **A rejection tells the truth.** The translation has that problem, at the tag, plural or form that's
+  pointed to.
+- **A reader gets their first usable language.** `choose` fails only if there is none, and reports
+  each rejection on the way, once and in order.
+- **Each plural shows the right form,** by the most specific rule that you gave, or else the built-in
+  one. Whatever the numbers and values are, a required link is still there, and a wrapper that needs
+  words still has them.
+- **Only your elements are built.** Each wrapper and object that's shown is built once, from the
+  element that you declared for it. Values and counts are shown as text, byte for byte.
+- **Nothing is lost, added or moved.** The output has the translation's text, order and nesting.
+  Single spacing changes only the translation's own spacing.
+- **`render` fails only for a mistake of yours,** which is a missing value or count, a name that's
+  given twice, or a negative count. The error names a mistake that you really made.
+- **No translation can crash or hang your program.** `check`, `choose` and `render` always end and
+  never panic, unless memory runs out.
 
 The proofs don't cover your own code. They use `Int` elements, the built-in plural rules, and
-stand-ins for your functions that never fail, which are in proved.stet. So plurals that use a `pick` of
-your own are only tested.
+stand-ins for your functions that never fail. So plurals that use a `pick` of your own are only tested.
 
 ## What's only tested
 
-- How tags, plurals and escapes are parsed, which count a `#` stands for, and the reason and position
-  for a mistake in them. Outside plurals and inside one form, the parser is compared with a plain
-  model on about 200,000 short strings. It's proved that forms nest properly, with no label twice, and
-  that the step that reads one piece gets its text, or the start of its tag or plural, right. That
-  step is also proved to read an escaped sign as text, whatever invisible characters follow the
-  backslash, and to leave no unescaped `#` or `＃` in a form's text. That each escape starts a new
-  piece, and that the pieces are all kept, in order, is only tested.
-- Where a form's label starts, and how a position is counted in lines and columns.
-- Which built-in rule a language gets, and the forms that it needs and picks. Each language is
-  compared with a plain model on about 20,000 numbers.
-- Which characters are visible, which are letters or digits, which can be in a name, and that
-  invisible ones in a tag are ignored. Every character is tried in a link, both with and without
-  `needs_words`, and every letter, digit and sign in a name.
-- Which problem is reported when there are several, which form is named when several lack a part,
-  and the words of each message.
-- The defaults for `occurs`, `may_hold`, `needs_words` and `single_spaced`, that `text` is given whole
-  runs of text and never an empty one, and that your functions' failures are passed on.
-- That a single-spaced sentence's output has just the right spaces. About 400,000 short translations
-  are checked with and without it, and those that are accepted are compared with a plain model.
-- The whole path from a translation to its output, which is compared with a plain model on 10,000
-  random translations. Another 30,000, most with plurals, have their verdict, reason, position and
-  output compared with a model that checks each reading by itself.
-- That a translation with 200,000 tags, 100,000 plurals, or 100,000 levels of either, is handled in
-  good time, as is single spacing for 200,000 runs. That leaves out your own functions. Those above
-  copy the HTML at each level, so they're slow on deep nesting, which needs a wrapper that may hold
-  itself.
-- That a program that uses the package can be released. test/callers.sh proves, releases and runs new
-  projects that have the examples above, and others with other elements, functions and plural rules.
+Many of these tests compare the package with a *model*, which is a slow and simple way to do the job.
+
+- **How a translation is parsed** is compared with a model on about 200,000 short strings. Tests also
+  cover plurals, which count a `#` stands for, and the reason and position for a mistake in syntax.
+  Escapes and the refusal of `＃` are proved only in part, so count them as tested.
+- **Which characters are visible, are letters or digits, or can be in a name** is tested by trying
+  every character in a link, and every letter, digit and sign in a name. That invisible ones are
+  ignored in a tag is tested too.
+- **The built-in plural rules,** and which of them a language gets, are compared with a model on about
+  20,000 numbers each.
+- **Where single spacing leaves its spaces** is proved only in part. It's tried on about 400,000 short
+  translations, and those that are accepted are compared with a model.
+- **The details of a rejection** are tested by example. Those are its wording, its line and column,
+  and which problem or form is named when there are several.
+- **The calls' defaults** are tested, and so is that `text` is given whole runs of text and never an
+  empty one, and that your functions' failures are passed on.
+- **The whole path from a translation to its output** is compared with models on 40,000 random
+  translations, many of them with plurals.
+- **Speed** is tested with 200,000 tags or runs of spacing, 100,000 plurals, and 100,000 levels of
+  nesting. That leaves out your own functions. Those above copy the HTML at each level, so they're
+  slow on deep nesting, which needs a wrapper that may hold itself.
+- **That your program can be released** is tested by test/callers.sh, which releases and runs the
+  examples above, and programs with other elements, functions and plural rules.

@@ -44,6 +44,28 @@ END
 
 expect_released only_checking en
 
+# This says both of the things that README.md offers in place of `must not panic`.
+wary_of_panics() {
+  cat <<'END'
+must only panic explicitly
+
+import local/sentences { Declaration, wrapper }
+
+fn is_accepted(declaration: Declaration<Int>, source: Str) -> Bool {
+  claim never panics
+
+  _ = declaration.check("en", source) catch _ { return false }
+  true
+}
+
+fn main() {
+  Console.print("{is_accepted(Declaration<Int>([wrapper("terms", 1)]), "<terms>Hi</terms>")}")
+}
+END
+}
+
+expect_released wary_of_panics true
+
 # Prints a function named $1 that runs the statements on standard input, and shows their `pieces`.
 showing() {
   printf '\nfn %s() {\n' "$1"
@@ -56,12 +78,7 @@ other_examples() {
     -e 's/{ Declaration, object,/{ Category, Count, Declaration, PluralRule, count,/'
   example 'fn turkish' | grep '^fn'
   example 'counts = ' | showing plurals
-  {
-    echo 'parts = [count<Element>("n")]'
-    example 'fn turkish' | grep -v '^fn'
-    echo 'sentence = inbox.check("tr", `{n, plural, one {bir ileti} other {# ileti}}`)'
-    echo 'pieces = sentence.render([], text_html, element_html, [Count { name: "n", number: 1 }])'
-  } | showing own_rule
+  example 'fn turkish' | grep -v '^fn' | showing own_rule
   example 'single_spaced: true' | showing single_spacing
   printf '\nfn main() {\n  plurals()\n  own_rule()\n  single_spacing()\n}\n'
 }
